@@ -56,7 +56,7 @@ fn Join.multiply(self, left: [Frozen<Rows>], right: [Frozen<Rows>]) -> Rows {
   each_row(left, (key, count) => {
     matches = factors.get(select(key, @left_shared)) else return
     for (extra, factor) in matches {
-      rows[key + extra] = count.checked_mul(factor) else fail Overflow {}
+      rows[(copy key) + extra] = count.checked_mul(factor) else fail Overflow {}
     }
   })
 
