@@ -1,0 +1,69 @@
+// The record of how each piece is derived. It holds no figures.
+import ./plan { Seconds, Table, TableId }
+import ./tables { Key, Rows }
+
+pub type PieceId = Size
+
+// `label` has the piece's value for each column that its table is split by. The first `left_count`
+// parents are from the step's left operand. A piece belongs to a run of revisions, which ends when
+// something in its ancestry changes.
+pub data Piece {
+  table: TableId,
+  label: Key,
+  parents: List<PieceId> = [],
+  left_count: Size = 0,
+  seconds: Seconds = 0,
+  first_revision: Size,
+  last_revision: Size,
+}
+
+pub type Lineage { pub readonly tables: List<Table>, pub readonly pieces: List<Piece> = [] }
+  // Parents come first, and belong to every revision that their child does.
+  claim every id, piece in @pieces {
+    every parent in piece.parents {
+      parent < id
+        and @pieces[parent].first_revision <= piece.first_revision
+        and piece.last_revision <= @pieces[parent].last_revision
+    }
+  }
+
+pub fn Lineage.new(take tables: List<Table>) -> Lineage { Lineage { tables } }
+
+pub fn Piece.belongs_to(self, revision: Size) -> Bool {
+  @first_revision <= revision <= @last_revision
+}
+
+pub fn Lineage.add(edit self, take piece: Piece) -> PieceId {
+  require piece.first_revision == piece.last_revision
+  require @all_belong_to(piece.parents, piece.first_revision)
+
+  @pieces.push(piece)
+  @pieces.size - 1
+}
+
+// Records that a piece is the same in the next revision.
+pub fn Lineage.carry_over(edit self, id: PieceId) {
+  require id < @pieces.size
+  require @all_belong_to(@pieces[id].parents, @pieces[id].last_revision + 1)
+
+  @pieces[id].last_revision += 1
+}
+
+pub fn Lineage.all_belong_to(self, ids: [PieceId], revision: Size) -> Bool {
+  ids.all(id => id < @pieces.size and @pieces[id].belongs_to(revision))
+}
+
+// Computes a derived piece from the rows of its parents, which `held` has to have.
+pub fn Lineage.compute(self, id: PieceId, held: Map<PieceId, Frozen<Rows>>) -> Rows {
+  piece = @pieces[id]
+  step = @tables[piece.table].step else panic("an original input can't be computed")
+  parents = piece.parents.map(parent => held[parent])
+  step.operation.apply(parents[..piece.left_count], parents[piece.left_count..])
+}
+
+// Returns a name such as "regional[north] r2", with the revision in which the piece first appears.
+pub fn Lineage.name(self, id: PieceId) -> Text {
+  piece = @pieces[id]
+  label = if piece.label.is_empty() { "" } else { "[{piece.label.join(",")}]" }
+  "{@tables[piece.table].name}{label} r{piece.first_revision + 1}"
+}
