@@ -1,0 +1,57 @@
+// Traces backward through the ancestry to find what has to be computed. A set of pieces is a list
+// with a flag for each piece.
+import ./lineage { Lineage, PieceId }
+
+// Returns the pieces that have to be computed to have all the wanted ones.
+pub fn trace_back(lineage: Lineage, wanted: [PieceId], is_available: [Bool]) -> List<Bool> {
+  require is_available.size == lineage.pieces.size
+  claim result.size == lineage.pieces.size
+
+  // Only missing pieces are computed.
+  claim every id in 0..result.size { not (result[id] and is_available[id]) }
+
+  // Each one is wanted, or is a parent of a later one. So following children always ends at a
+  // wanted piece, and passes only missing ones.
+  claim every id in 0..result.size {
+    if result[id] { wanted.has(id) or is_parent_of_any(lineage, id, result) }
+  }
+
+  // Nothing is left out.
+  claim every id in wanted { is_available[id] or result[id] }
+  claim every id in 0..result.size {
+    if result[id] {
+      every parent in lineage.pieces[id].parents { is_available[parent] or result[parent] }
+    }
+  }
+
+  var is_needed = List.filled(lineage.pieces.size, false)
+  for id in wanted {
+    if not is_available[id] { is_needed[id] = true }
+  }
+
+  // Parents come before their children, so one pass from the end finds every ancestor.
+  for id in reverse 0..is_needed.size {
+    if not is_needed[id] { continue }
+    for parent in lineage.pieces[id].parents {
+      if not is_available[parent] { is_needed[parent] = true }
+    }
+  }
+
+  is_needed
+}
+
+spec fn is_parent_of_any(lineage: Lineage, id: Int, children: [Bool]) -> Bool {
+  any child in 0..min(children.size, lineage.pieces.size) {
+    id < child and children[child] and lineage.pieces[child].parents.has(id)
+  }
+}
+
+// Returns the seconds of work that it takes to have all the wanted pieces.
+pub fn seconds_to_build(lineage: Lineage, wanted: [PieceId], is_available: [Bool]) -> Int {
+  var seconds = 0
+  for id, is_needed in trace_back(lineage, wanted, is_available) {
+    if is_needed { seconds += lineage.pieces[id].seconds }
+  }
+
+  seconds
+}
