@@ -1,6 +1,7 @@
 // Plans that the tests of several modules use.
 import ./plan
 import ./splitting { Project }
+import ./tables { Rows }
 
 // Three stores in two regions, with a correction to the south's sales after 1,000 seconds.
 pub const chairs: Str = embed "../examples/chairs.json"
@@ -21,4 +22,10 @@ pub const order = 8
 // Returns a flag for each of the sample's pieces, which is set for the first inputs and for these.
 pub fn inputs_and(others: [Size]) -> List<Bool> {
   List.filled_by(chairs_project().lineage.pieces.size, id => id <= recipe or others.has(id))
+}
+
+pub fn rows_of_size(size: Size) -> Frozen<Rows> {
+  var rows = Rows()
+  for row in 0..size { rows[["row {row}"]] = 1 }
+  Frozen.of(rows)
 }

@@ -1,0 +1,62 @@
+// Durable storage. Originals are kept apart from copies, and only copies count against the budget.
+import ./lineage { PieceId }
+import ./tables { Rows }
+
+// `rebuild_seconds` is what its worker reckoned that it would take to recreate the piece.
+pub data SavedCopy { rows: Frozen<Rows>, rebuild_seconds: Int }
+
+// An empty piece counts as one row, so that a budget of 0 means no copies.
+pub fn SavedCopy.size(self) -> Size { max(@rows.value.size, 1) }
+
+pub type Vault {
+  pub readonly budget_rows: Size,
+  pub readonly used_rows: Size = 0,
+  pub readonly originals: Map<PieceId, Frozen<Rows>> = Map(),
+  pub readonly copies: Map<PieceId, SavedCopy> = Map(),
+}
+  claim @used_rows == @copies.values().sum(saved => saved.size())
+  claim @copies.values().sum(saved => saved.rows.value.size) <= @used_rows <= @budget_rows
+  claim every method { @budget_rows == old @budget_rows }
+
+  // No original is ever dropped or changed.
+  claim every method {
+    every id, rows in old @originals { @originals.has(id) and identical(@originals[id], rows) }
+  }
+
+pub fn Vault.new(budget_rows: Size) -> Vault { Vault { budget_rows } }
+
+pub fn Vault.add_original(edit self, id: PieceId, rows: Frozen<Rows>) {
+  require not @originals.has(id)
+  claim @originals.has(id) and identical(@originals[id], rows)
+
+  @originals[id] = rows
+}
+
+pub fn Vault.free_rows(self) -> Int { @budget_rows - @used_rows }
+
+pub fn Vault.save(edit self, id: PieceId, saved: SavedCopy) {
+  require not @copies.has(id), saved.size() <= @free_rows()
+  claim @copies.has(id) and identical(@copies[id], saved)
+
+  @copies[id] = saved
+  @used_rows += saved.size()
+}
+
+pub fn Vault.evict(edit self, id: PieceId) {
+  require @copies.has(id)
+
+  @used_rows -= @copies[id].size()
+  @copies.swap_remove(id)
+}
+
+pub fn Vault.get(self, id: PieceId) -> Frozen<Rows>? {
+  if @originals.get(id) is some(rows) { rows } else { @copies.get(id)?.rows }
+}
+
+// Returns a flag for each piece, which is set if the vault has it.
+pub fn Vault.contents(self, piece_count: Size) -> List<Bool> {
+  var is_durable = List.filled(piece_count, false)
+  for id, _ in @originals { is_durable[id] = true }
+  for id, _ in @copies { is_durable[id] = true }
+  is_durable
+}
