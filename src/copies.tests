@@ -1,0 +1,62 @@
+import ./samples {
+  chairs_project, inputs_and, north_parts, north_total, order, recipe, rows_of_size, south_total,
+}
+
+fn seconds_at_stake(id: PieceId, size: Size, already_saved: [PieceId]) -> Int? {
+  lineage = chairs_project().lineage
+  worth_saving(lineage, id, rows_of_size(size), inputs_and(already_saved), 1s)?.rebuild_seconds
+}
+
+test "a piece deserves a copy if it's slower to recreate than to write and read" {
+  expect seconds_at_stake(north_total, 49, []) == 100
+  expect seconds_at_stake(north_total, 50, []) is none
+}
+
+test "a cheap step is worth saving only while its costly ancestor has no copy" {
+  expect seconds_at_stake(north_parts, 6, []) == 110
+  expect seconds_at_stake(north_parts, 6, [north_total]) is none
+}
+
+// Offers a piece to a vault that has these copies, each given with its size.
+fn evictions(
+  budget_rows: Size,
+  held: [(PieceId, Size)],
+  id: PieceId,
+  size: Size,
+) -> List<PieceId>? {
+  lineage = chairs_project().lineage
+  var vault = Vault.new(budget_rows)
+  for original in 0..=recipe { vault.add_original(original, rows_of_size(1)) }
+  for (other, other_size) in held {
+    vault.save(other, SavedCopy { rows: rows_of_size(other_size), rebuild_seconds: 100 })
+  }
+
+  make_room(lineage, vault, [order], id, SavedCopy {
+    rows: rows_of_size(size),
+    rebuild_seconds: 10,
+  })
+}
+
+test "a copy that fits evicts nothing, and one above the budget is declined" {
+  expect evictions(3, [(north_total, 1)], south_total, 2) == []
+  expect evictions(3, [(north_total, 1)], north_parts, 4) is none
+}
+
+test "a copy takes the place of the ancestor that it makes redundant" {
+  expect evictions(3, [(south_total, 2), (north_total, 1)], north_parts, 1) == [north_total]
+}
+
+test "an exchange that wouldn't shorten recovery is declined" {
+  expect evictions(1, [(north_total, 1)], south_total, 1) is none
+  expect evictions(2, [(north_total, 1), (south_total, 1)], north_parts, 2) is none
+  expect evictions(4, [(north_total, 1), (south_total, 3)], north_parts, 3) is none
+}
+
+test "no more is evicted than the copy needs" {
+  var vault = Vault.new(4)
+  vault.save(0, SavedCopy { rows: rows_of_size(1), rebuild_seconds: 1 })
+  vault.save(1, SavedCopy { rows: rows_of_size(3), rebuild_seconds: 90 })
+  expect least_valuable(vault, [true, true], 1) == [0]
+  expect least_valuable(vault, [true, true], 3) == [1]
+  expect least_valuable(vault, [true, true], 4) == [0, 1]
+}
