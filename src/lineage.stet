@@ -53,6 +53,8 @@ pub fn Lineage.all_belong_to(self, ids: [PieceId], revision: Size) -> Bool {
   ids.all(id => id < @pieces.size and @pieces[id].belongs_to(revision))
 }
 
+pub fn Lineage.is_original(self, id: PieceId) -> Bool { @tables[@pieces[id].table].step is none }
+
 // Computes a derived piece from the rows of its parents, which `held` has to have.
 pub fn Lineage.compute(self, id: PieceId, held: Map<PieceId, Frozen<Rows>>) -> Rows {
   piece = @pieces[id]

@@ -1,5 +1,6 @@
 // Plans that the tests of several modules use.
 import ./plan
+import ./protocol { Census, Inventory, Progress, WorkerId }
 import ./splitting { Project }
 import ./tables { Rows }
 
@@ -28,4 +29,13 @@ pub fn rows_of_size(size: Size) -> Frozen<Rows> {
   var rows = Rows()
   for row in 0..size { rows[["row {row}"]] = 1 }
   Frozen.of(rows)
+}
+
+pub const ann = WorkerId { machine: 1, life: 0 }
+pub const bob = WorkerId { machine: 2, life: 0 }
+
+// Returns a census in which the sample's first forecast is unfinished.
+pub fn census_of(members: List<Inventory>, copies: [Size] = []) -> Census {
+  progress = Frozen.of(Progress { is_durable: inputs_and(copies), unfinished: [order] })
+  Census { taken_at: 0s, members, progress }
 }

@@ -1,0 +1,46 @@
+// What the nodes say to each other.
+//
+// Work is done in rounds. The coordinator calls a new one whenever a worker appears or disappears,
+// or a revision arrives. Every member stops taking on work and reports what it holds, and the
+// coordinator sends all of them the same census. From that, each traces backward to the same
+// missing pieces, and takes its share. Messages from other rounds are ignored, so that a piece
+// which was counted as missing can't turn up late.
+import ./lineage { PieceId }
+import ./tables { Rows }
+import ./vault { SavedCopy }
+
+pub const heartbeat_interval = 5s
+
+// Machines are numbered from 1. One that restarts is a new worker, in its next life.
+pub data WorkerId { machine: Size, life: Size }
+
+pub type Address = coordinator | worker(WorkerId)
+
+pub data Envelope { from: Address, to: Address, round: Size, message: Message }
+
+pub type Message =
+  | heartbeat(Heartbeat)          // from a worker to the coordinator
+  | roll_call                     // asks a worker for its inventory
+  | census(Frozen<Census>)        // starts a round's work
+  | lease(Lease)                  // answers a heartbeat
+  | fetch(List<PieceId>)          // asks for pieces, of a worker or of the vault
+  | piece(PieceId, Frozen<Rows>)  // answers a fetch, or passes on a piece that's just been built
+  | offer(PieceId, SavedCopy)     // asks for a durable copy
+  | offer_settled(PieceId)        // says that it was saved or declined
+
+// It carries an inventory from a roll call until the census arrives.
+pub data Heartbeat { sent_at: Duration, inventory: Inventory? }
+
+pub data Inventory { worker: WorkerId, held: List<PieceId>, job: Job? = none }
+
+// A piece that's being computed. Times count from the start of the run.
+pub data Job { piece: PieceId, done_at: Duration }
+
+pub data Census { taken_at: Duration, members: List<Inventory>, progress: Frozen<Progress> }
+
+// What the coordinator has: the vault's contents, and the results that it's still waiting for.
+pub data Progress { is_durable: List<Bool>, unfinished: List<PieceId> }
+
+// A promise not to write the worker off before this time. A worker only starts a job under a lease,
+// so one that's cut off stops before its work is given to others.
+pub data Lease { until: Duration, progress: Frozen<Progress> }
