@@ -55,6 +55,8 @@ pub fn Lineage.all_belong_to(self, ids: [PieceId], revision: Size) -> Bool {
 
 pub fn Lineage.is_original(self, id: PieceId) -> Bool { @tables[@pieces[id].table].step is none }
 
+pub fn Lineage.is_result(self, id: PieceId) -> Bool { @pieces[id].table == @tables.size - 1 }
+
 // Computes a derived piece from the rows of its parents, which `held` has to have.
 pub fn Lineage.compute(self, id: PieceId, held: Map<PieceId, Frozen<Rows>>) -> Rows {
   piece = @pieces[id]

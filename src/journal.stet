@@ -1,0 +1,17 @@
+// What happened in a run. Nodes only write it, and the report is made from it.
+import ./lineage { PieceId }
+import ./protocol { Envelope, WorkerId }
+
+pub data Entry { at: Duration, event: Event }
+
+pub type Event =
+  | started(WorkerId, PieceId)
+  | built(WorkerId, PieceId)
+  | read_back(WorkerId, PieceId, round: Size)
+
+// All that a node does in answer to a message or a timer. `alarm` asks to be woken at that time.
+pub data Outbox {
+  envelopes: List<Envelope> = [],
+  events: List<Event> = [],
+  alarm: Duration? = none,
+}

@@ -1,0 +1,153 @@
+// The rules that each worker follows. All of its state is in memory, and a crash loses it.
+import ./copies
+import ./journal { Outbox }
+import ./lineage { Lineage, PieceId }
+import ./orders { Orders, orders_for }
+import ./protocol { Address, Envelope, Heartbeat, Inventory, Job, Message, Progress, WorkerId }
+import ./tables { Rows }
+import ./vault { SavedCopy }
+
+pub type Worker {
+  pub readonly id: WorkerId,
+  pub readonly held: Map<PieceId, Frozen<Rows>> = Map(),
+  pub readonly job: Job? = none,
+  pub readonly round: Size = 0,
+  lineage: Frozen<Lineage>,
+  time_per_row: Duration,
+  orders: Orders? = none,  // none from a roll call until its census
+  lease_until: Duration = 0s,
+  progress: Frozen<Progress>,  // as last heard from the coordinator
+  open_offers: Map<PieceId, SavedCopy> = Map(),
+  outbox: Outbox = Outbox {},
+}
+
+pub data TooLarge { piece: Text }
+
+pub fn Worker.new(id: WorkerId, lineage: Frozen<Lineage>, time_per_row: Duration) -> Worker {
+  progress = Progress { is_durable: List.filled(lineage.pieces.size, false), unfinished: [] }
+  Worker { id, lineage, time_per_row, progress: Frozen.of(progress) }
+}
+
+pub fn Worker.take_outbox(edit self) -> Outbox { replace(edit @outbox, Outbox {}) }
+
+// Runs at every heartbeat interval, and repeats whatever hasn't been answered.
+pub fn Worker.tick(edit self, now: Duration) {
+  @send_heartbeat(now)
+  if @job is none { @fetch_parents() }
+  for id, saved in copy @open_offers { @send(:coordinator, :offer(id, saved)) }
+}
+
+pub fn Worker.receive(edit self, now: Duration, envelope: Envelope) {
+  if envelope.message is :roll_call and envelope.round > @round {
+    @round = envelope.round
+    @orders = none
+  }
+
+  if envelope.round != @round { return }
+  match envelope.message {
+    :roll_call => @send_heartbeat(now)
+    :census(census) => if @orders is none {
+      @orders = orders_for(@id, @lineage.value, census.value)
+      @progress = census.progress
+      @fetch_parents()
+      @send_results()
+    }
+    :lease(lease) => {
+      @lease_until = max(@lease_until, lease.until)
+      @progress = lease.progress
+      @send_results()
+    }
+    :fetch(ids) => for id in ids { @send_if_held(envelope.from, id) }
+    :piece(id, rows) => @accept(id, rows, envelope.from)
+    :offer_settled(id) => @open_offers.swap_remove(id)
+    :heartbeat(_) | :offer(_, _) => panic("only the coordinator is sent these")
+  }
+
+  @start_next_job(now)
+}
+
+// Runs when the job's time is up.
+pub fn Worker.finish_job(edit self, now: Duration) {
+  job = @job.take() else panic("an alarm is only set for a job")
+  id = job.piece
+  rows = Frozen.of(@lineage.value.compute(id, @held)) catch _ {
+    fail TooLarge { piece: @lineage.value.name(id) }
+  }
+
+  @held[id] = rows
+  @outbox.events.push(:built(@id, id))
+  for consumer in @consumers(id) { @send(consumer, :piece(id, rows)) }
+  @consider_copy(id, rows)
+  @start_next_job(now)
+}
+
+fn Worker.start_next_job(edit self, now: Duration) {
+  if @job is not none or now >= @lease_until { return }
+  edit orders = @orders else return
+  pieces = @lineage.pieces
+  at = orders.to_build.find_where(id => pieces[id].parents.all(parent => @held.has(parent)))
+    else return
+  id = orders.to_build.remove(at)
+
+  done_at = now + Duration.from_seconds(pieces[id].seconds)
+  @job = Job { piece: id, done_at }
+  @outbox.alarm = done_at
+  @outbox.events.push(:started(@id, id))
+}
+
+fn Worker.accept(edit self, id: PieceId, rows: Frozen<Rows>, from: Address) {
+  if @held.has(id) { return }
+  @held[id] = rows
+  if from is :coordinator and not @lineage.value.is_original(id) {
+    @outbox.events.push(:read_back(@id, id, @round))
+  }
+}
+
+// A result goes to the forecasters, so it needs no copy.
+fn Worker.consider_copy(edit self, id: PieceId, rows: Frozen<Rows>) {
+  if @lineage.value.is_result(id) { return }
+  saved =
+    copies.worth_saving(@lineage.value, id, rows, @progress.is_durable, @time_per_row) else return
+  @open_offers[id] = saved
+  @send(:coordinator, :offer(id, saved))
+}
+
+fn Worker.fetch_parents(edit self) {
+  orders = @orders else return
+  var requests = Map<Address, List<PieceId>>()
+  for id, source in orders.to_fetch {
+    if not @held.has(id) { requests.get_or_insert(source, []).push(id) }
+  }
+
+  for source, ids in requests { @send(source, :fetch(ids)) }
+}
+
+fn Worker.send_results(edit self) {
+  progress = @progress
+  for id in progress.unfinished {
+    if not @consumers(id).is_empty() { @send_if_held(:coordinator, id) }
+  }
+}
+
+fn Worker.consumers(self, id: PieceId) -> List<Address> {
+  orders = @orders else return []
+  orders.to_send.get(id) else []
+}
+
+fn Worker.send_heartbeat(edit self, now: Duration) {
+  inventory: Inventory? = if @orders is none {
+    Inventory { worker: @id, held: @held.keys(), job: @job }
+  } else {
+    none
+  }
+
+  @send(:coordinator, :heartbeat(Heartbeat { sent_at: now, inventory }))
+}
+
+fn Worker.send_if_held(edit self, to: Address, id: PieceId) {
+  if @held.get(id) is some(rows) { @send(to, :piece(id, rows)) }
+}
+
+fn Worker.send(edit self, to: Address, take message: Message) {
+  @outbox.envelopes.push(Envelope { from: :worker(@id), to, round: @round, message })
+}

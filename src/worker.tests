@@ -1,0 +1,76 @@
+import ./protocol { Lease }
+import ./samples {
+  ann, bath_sales, census_of, chairs_project, north_parts, recipe, south_parts, south_total,
+}
+
+fn Worker.hear(edit self, now: Duration, message: Message, round: Size = 1) -> Outbox {
+  @receive(now, Envelope { from: :coordinator, to: :worker(@id), round, message })
+  @take_outbox()
+}
+
+fn original(id: PieceId) -> Message { :piece(id, chairs_project().releases[0].originals[id]) }
+
+// Returns a worker that has the south to build and has asked for its inputs, with a lease for 30s.
+fn briefed_worker() -> Worker {
+  census = census_of([Inventory { worker: ann, held: [north_parts] }])
+  var worker = Worker.new(ann, Frozen.of(chairs_project().lineage), 10ms)
+  _ = worker.hear(0s, :roll_call)
+  _ = worker.hear(0s, :census(Frozen.of(census)))
+  _ = worker.hear(0s, :lease(Lease { until: 30s, progress: census.progress }))
+  worker
+}
+
+fn Worker.messages_at_tick(edit self, now: Duration) -> List<Message> {
+  @tick(now)
+  @take_outbox().envelopes.map(envelope => envelope.message)
+}
+
+test "a lost input is asked for again, and work starts when it arrives" {
+  var worker = briefed_worker()
+  _ = worker.hear(1s, original(recipe))
+  expect worker.messages_at_tick(5s).has(:fetch([bath_sales]))
+
+  outbox = worker.hear(6s, original(bath_sales))
+  expect outbox.events == [:started(ann, south_total)] and outbox.alarm == 106s
+}
+
+test "a costly piece is offered until the vault answers" {
+  var worker = briefed_worker()
+  _ = worker.hear(1s, original(bath_sales))
+  worker.finish_job(101s)
+  offer =
+    Message.offer(south_total, SavedCopy { rows: worker.held[south_total], rebuild_seconds: 100 })
+  expect worker.take_outbox().envelopes.map(envelope => envelope.message) == [offer]
+  expect worker.messages_at_tick(105s).has(offer)
+
+  _ = worker.hear(106s, :offer_settled(south_total))
+  expect not worker.messages_at_tick(110s).has(offer)
+}
+
+test "no job starts after the lease has run out" {
+  var worker = briefed_worker()
+  expect worker.hear(30s, original(bath_sales)).events == []
+  expect worker.hear(31s, :lease(Lease { until: 60s, progress: worker.progress })).events
+    == [:started(ann, south_total)]
+}
+
+test "a roll call cancels the orders, but the job goes on and is reported" {
+  var worker = briefed_worker()
+  _ = worker.hear(1s, original(bath_sales))
+  inventory = Inventory {
+    worker: ann,
+    held: [bath_sales],
+    job: Job { piece: south_total, done_at: 101s },
+  }
+
+  expect worker.hear(2s, :roll_call, round: 2).envelopes[0].message
+    == :heartbeat(Heartbeat { sent_at: 2s, inventory })
+
+  _ = worker.hear(3s, original(recipe), round: 1)
+  expect not worker.held.has(recipe)
+
+  _ = worker.hear(99s, original(recipe), round: 2)
+  _ = worker.hear(99s, :lease(Lease { until: 200s, progress: worker.progress }), round: 2)
+  worker.finish_job(101s)
+  expect not worker.take_outbox().events.has(:started(ann, south_parts))
+}
