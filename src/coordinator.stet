@@ -1,0 +1,188 @@
+// The rules of the node that keeps the vault, the roster of workers and the finished results. It
+// never crashes, and it doesn't say who computes what.
+import ./copies
+import ./journal { Outbox }
+import ./lineage { Lineage, PieceId }
+import ./protocol {
+  Address, Census, Envelope, Heartbeat, Inventory, Lease, Message, Progress, WorkerId,
+}
+import ./splitting { Release }
+import ./tables { Rows }
+import ./vault { SavedCopy, Vault }
+
+const initial_patience = 30s
+
+// A machine's latest worker, which is written off after `patience` of silence.
+data Member {
+  worker: WorkerId,
+  last_heard: Duration,
+  patience: Duration = initial_patience,
+  is_written_off: Bool = false,
+  inventory: Inventory? = none,  // its answer to this round's roll call
+}
+
+pub type Coordinator {
+  pub readonly vault: Vault,
+  pub readonly results: Map<PieceId, Frozen<Rows>> = Map(),
+  pub readonly unfinished: Set<PieceId> = Set(),
+  pub readonly releases_published: Size = 0,
+  lineage: Frozen<Lineage>,
+  roster: Map<Size, Member>,  // by machine
+  round: Size = 0,
+  census: Frozen<Census>? = none,            // none until every member has answered the roll call
+  known_progress: Frozen<Progress>? = none,  // none if it has to be worked out again
+  outbox: Outbox = Outbox {},
+}
+
+pub fn Coordinator.new(
+  lineage: Frozen<Lineage>,
+  budget_rows: Size,
+  workers: [WorkerId],
+) -> Coordinator {
+  roster = Map.of(workers, worker => (worker.machine, Member { worker, last_heard: 0s }))
+  Coordinator { vault: Vault.new(budget_rows), lineage, roster }
+}
+
+pub fn Coordinator.take_outbox(edit self) -> Outbox { replace(edit @outbox, Outbox {}) }
+
+pub fn Coordinator.publish(edit self, release: Release) {
+  for id, rows in release.originals { @vault.add_original(id, rows) }
+  for id in release.results {
+    if not @results.has(id) { @unfinished.add(id) }
+  }
+
+  @known_progress = none
+  @outbox.events.push(:published(@releases_published))
+  @releases_published += 1
+  @call_round()
+}
+
+// Runs at every heartbeat interval. A member's lease has run out by the time that it's written off.
+pub fn Coordinator.tick(edit self, now: Duration) {
+  var lost_any = false
+  for _, edit member in @roster {
+    if member.is_written_off or now < member.last_heard + member.patience { continue }
+    member.is_written_off = true
+    @outbox.events.push(:written_off(member.worker))
+    lost_any = true
+  }
+
+  if lost_any { @call_round() }
+}
+
+pub fn Coordinator.receive(edit self, now: Duration, envelope: Envelope) {
+  :worker(worker) = envelope.from else panic("only workers write to the coordinator")
+  if worker.life < @roster[worker.machine].worker.life { return }
+  if @note_alive(now, worker) { return @call_round() }
+  if envelope.round != @round {
+    if envelope.message is :heartbeat(_) { @send(worker, :roll_call) }
+    return
+  }
+
+  match envelope.message {
+    :heartbeat(heartbeat) => @answer_heartbeat(now, worker, heartbeat)
+    :fetch(ids) => @serve(worker, ids)
+    :piece(id, rows) => @accept_result(id, rows)
+    :offer(id, offered) => {
+      if not @vault.copies.has(id) { @consider_offer(id, offered) }
+      @send(worker, :offer_settled(id))
+    }
+    :roll_call | :census(_) | :lease(_) | :offer_settled(_) => panic("only workers are sent these")
+  }
+}
+
+// Returns true if the worker wasn't a member until now.
+fn Coordinator.note_alive(edit self, now: Duration, worker: WorkerId) -> Bool {
+  edit member = @roster[worker.machine]
+  member.last_heard = now
+  if member.worker != worker {
+    member = Member { worker, last_heard: now }
+  } else if member.is_written_off {
+    // It was only slow. Waiting longer each time lets work finish on even a very bad network.
+    member.is_written_off = false
+    member.patience = member.patience * 2
+  } else {
+    return false
+  }
+
+  @outbox.events.push(:joined(worker))
+  true
+}
+
+fn Coordinator.members(self) -> List<WorkerId> {
+  @roster.filter_map((_, member) => if member.is_written_off { none } else { member.worker })
+}
+
+fn Coordinator.call_round(edit self) {
+  @round += 1
+  @census = none
+  for _, edit member in @roster { member.inventory = none }
+  for worker in @members() { @send(worker, :roll_call) }
+}
+
+fn Coordinator.answer_heartbeat(edit self, now: Duration, worker: WorkerId, heartbeat: Heartbeat) {
+  // The lease counts from when the heartbeat was sent, so it ends before the patience does.
+  until = heartbeat.sent_at + @roster[worker.machine].patience
+  progress = @progress()
+  @send(worker, :lease(Lease { until, progress }))
+
+  inventory = heartbeat.inventory else return
+  if @census is some(census) { return @send(worker, :census(census)) }
+  @roster[worker.machine].inventory = inventory
+  if @roster.all((_, member) => member.is_written_off or member.inventory is not none) {
+    @take_census(now)
+  }
+}
+
+fn Coordinator.take_census(edit self, now: Duration) {
+  members = @roster.filter_map((_, member) => member.inventory)
+  census = Frozen.of(Census { taken_at: now, members, progress: @progress() })
+  @census = census
+  @outbox.events.push(:round_began(@round, census))
+  for worker in @members() { @send(worker, :census(census)) }
+}
+
+// A copy may have been evicted since the census. Then it's missing, and takes a new round.
+fn Coordinator.serve(edit self, worker: WorkerId, ids: [PieceId]) {
+  for id in ids {
+    rows = @vault.get(id) else return @call_round()
+    @send(worker, :piece(id, rows))
+  }
+}
+
+fn Coordinator.accept_result(edit self, id: PieceId, rows: Frozen<Rows>) {
+  if not @unfinished.swap_remove(id) { return }
+  @results[id] = rows
+  @known_progress = none
+  @outbox.events.push(:delivered(id))
+}
+
+fn Coordinator.consider_offer(edit self, id: PieceId, offered: SavedCopy) {
+  evicted = copies.make_room(@lineage.value, @vault, @unfinished.keys(), id, offered)
+    else return @outbox.events.push(:declined(id))
+  for other in evicted {
+    @vault.evict(other)
+    @outbox.events.push(:evicted(other))
+  }
+
+  @vault.save(id, offered)
+  @known_progress = none
+  @outbox.events.push(:saved(id, offered.size()))
+}
+
+fn Coordinator.progress(edit self) -> Frozen<Progress> {
+  if @known_progress is some(progress) { return progress }
+  is_durable = @vault.contents(@lineage.pieces.size)
+  progress = Frozen.of(Progress { is_durable, unfinished: @unfinished.keys() })
+  @known_progress = progress
+  progress
+}
+
+fn Coordinator.send(edit self, worker: WorkerId, take message: Message) {
+  @outbox.envelopes.push(Envelope {
+    from: :coordinator,
+    to: :worker(worker),
+    round: @round,
+    message,
+  })
+}

@@ -1,0 +1,82 @@
+import ./samples { ann, bob, chairs_project, north_parts, north_total, order, rows_of_size }
+
+// Returns a coordinator that has called round 1, with room for one row.
+fn new_coordinator() -> Coordinator {
+  project = chairs_project()
+  var coordinator = Coordinator.new(Frozen.of(project.lineage), 1, [ann, bob])
+  coordinator.publish(project.releases[0])
+  _ = coordinator.take_outbox()
+  coordinator
+}
+
+fn Coordinator.hear(
+  edit self,
+  now: Duration,
+  from: WorkerId,
+  round: Size,
+  message: Message,
+) -> Outbox {
+  @receive(now, Envelope { from: :worker(from), to: :coordinator, round, message })
+  @take_outbox()
+}
+
+fn Coordinator.hear_inventory(edit self, now: Duration, worker: WorkerId, round: Size) -> Outbox {
+  inventory = Inventory { worker, held: [] }
+  @hear(now, worker, round, :heartbeat(Heartbeat { sent_at: now, inventory }))
+}
+
+fn count_censuses(outbox: Outbox) -> Int {
+  outbox.envelopes.count(envelope => envelope.message is :census(_))
+}
+
+fn offer(id: PieceId) -> Message {
+  :offer(id, SavedCopy { rows: rows_of_size(1), rebuild_seconds: 100 })
+}
+
+test "the census waits for every member, and is sent again to one that missed it" {
+  var coordinator = new_coordinator()
+  expect count_censuses(coordinator.hear_inventory(1s, ann, 1)) == 0
+  expect coordinator.hear_inventory(1s, bob, 0).envelopes.map(each => each.message) == [:roll_call]
+  expect count_censuses(coordinator.hear_inventory(2s, bob, 1)) == 2
+  expect count_censuses(coordinator.hear_inventory(6s, ann, 1)) == 1
+}
+
+test "a silent worker is written off, and gets twice as long if it turns up" {
+  var coordinator = new_coordinator()
+  _ = coordinator.hear_inventory(1s, ann, 1)
+  coordinator.tick(30s)
+  expect coordinator.take_outbox().events == [:written_off(bob)]
+  expect count_censuses(coordinator.hear_inventory(30s, ann, 2)) == 1
+
+  expect coordinator.hear_inventory(40s, bob, 1).events == [:joined(bob)]
+  coordinator.tick(99s)
+  expect coordinator.members() == [bob]
+  coordinator.tick(100s)
+  expect coordinator.members() == []
+}
+
+test "a restarted machine replaces its earlier life, which is then ignored" {
+  var coordinator = new_coordinator()
+  reborn = WorkerId { ..bob, life: 1 }
+  expect coordinator.hear_inventory(1s, reborn, 0).events == [:joined(reborn)]
+  expect coordinator.hear_inventory(2s, bob, 2) == Outbox {}
+  expect coordinator.members() == [ann, reborn]
+}
+
+test "a result or an offer from an earlier round is ignored" {
+  var coordinator = new_coordinator()
+  result = Message.piece(order, rows_of_size(2))
+  expect coordinator.hear(1s, ann, 0, result) == Outbox {}
+  expect coordinator.hear(1s, ann, 0, offer(north_total)) == Outbox {}
+  expect coordinator.hear(2s, ann, 1, result).events == [:delivered(order)]
+  expect coordinator.hear(3s, ann, 1, result).events == []
+}
+
+test "asking for an evicted copy starts a new round" {
+  var coordinator = new_coordinator()
+  _ = coordinator.hear(1s, ann, 1, offer(north_total))
+  expect coordinator.hear(2s, ann, 1, offer(north_parts)).events
+    == [:evicted(north_total), :saved(north_parts, 1)]
+  expect coordinator.hear(3s, bob, 1, :fetch([north_total])).envelopes.map(each => each.round)
+    == [2, 2]
+}
