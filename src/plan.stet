@@ -12,6 +12,7 @@ pub type TableId = Size
 pub data Plan {
   workers: WorkerCount,
   budget_rows: Size,
+  time_per_row: Duration,  // how long a row takes to send
   tables: List<Table>,
   revisions: List<Revision>,
 }
@@ -31,6 +32,7 @@ pub data Invalid { message: Text }
 data PlanFile {
   workers: WorkerCount,
   budget_rows: Size,
+  transfer_ms_per_row: u32 = 10,
   inputs: List<InputEntry>,
   steps: List<StepEntry>,
   revisions: List<RevisionEntry> = [],
@@ -58,6 +60,7 @@ pub fn parse(source: [u8]) -> Plan {
   var plan = Plan {
     workers: file.workers,
     budget_rows: file.budget_rows,
+    time_per_row: Duration.from_ms(file.transfer_ms_per_row),
     tables: [],
     revisions: [],
   }
