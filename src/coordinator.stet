@@ -109,6 +109,10 @@ fn Coordinator.note_alive(edit self, now: Duration, worker: WorkerId) -> Bool {
   true
 }
 
+pub fn Coordinator.has_members(self) -> Bool {
+  @roster.any((_, member) => not member.is_written_off)
+}
+
 fn Coordinator.members(self) -> List<WorkerId> {
   @roster.filter_map((_, member) => if member.is_written_off { none } else { member.worker })
 }

@@ -1,6 +1,6 @@
 // What happened in a run. Nodes only write it, and the report is made from it.
 import ./lineage { PieceId }
-import ./protocol { Census, Envelope, WorkerId }
+import ./protocol { Address, Census, Envelope, WorkerId }
 
 pub data Entry { at: Duration, event: Event }
 
@@ -16,6 +16,9 @@ pub type Event =
   | declined(PieceId)
   | evicted(PieceId)
   | delivered(PieceId)
+  | crashed(machine: Size)
+  | restarted(machine: Size)
+  | transfer_lost(PieceId, to: Address)
 
 // All that a node does in answer to a message or a timer. `alarm` asks to be woken at that time.
 pub data Outbox {
