@@ -83,7 +83,10 @@ pub fn Coordinator.receive(edit self, now: Duration, envelope: Envelope) {
     :heartbeat(heartbeat) => @answer_heartbeat(now, worker, heartbeat)
     :fetch(ids) => @serve(worker, ids)
     :piece(id, rows) => @accept_result(id, rows)
-    :offer(id, offered) => {
+
+    // During a roll call, some member may still follow orders that count the piece as missing. The
+    // worker repeats its offer later.
+    :offer(id, offered) => if @census is not none {
       if not @vault.copies.has(id) { @consider_offer(id, offered) }
       @send(worker, :offer_settled(id))
     }

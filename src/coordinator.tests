@@ -25,6 +25,12 @@ fn Coordinator.hear_inventory(edit self, now: Duration, worker: WorkerId, round:
   @hear(now, worker, round, :heartbeat(Heartbeat { sent_at: now, inventory }))
 }
 
+fn working_coordinator() -> Coordinator {
+  var coordinator = new_coordinator()
+  for worker in [ann, bob] { _ = coordinator.hear_inventory(0s, worker, 1) }
+  coordinator
+}
+
 fn count_censuses(outbox: Outbox) -> Int {
   outbox.envelopes.count(envelope => envelope.message is :census(_))
 }
@@ -64,7 +70,7 @@ test "a restarted machine replaces its earlier life, which is then ignored" {
 }
 
 test "a result or an offer from an earlier round is ignored" {
-  var coordinator = new_coordinator()
+  var coordinator = working_coordinator()
   result = Message.piece(order, rows_of_size(2))
   expect coordinator.hear(1s, ann, 0, result) == Outbox {}
   expect coordinator.hear(1s, ann, 0, offer(north_total)) == Outbox {}
@@ -72,8 +78,13 @@ test "a result or an offer from an earlier round is ignored" {
   expect coordinator.hear(3s, ann, 1, result).events == []
 }
 
-test "asking for an evicted copy starts a new round" {
+test "an offer is left unanswered during a roll call" {
   var coordinator = new_coordinator()
+  expect coordinator.hear(1s, ann, 1, offer(north_total)) == Outbox {}
+}
+
+test "asking for an evicted copy starts a new round" {
+  var coordinator = working_coordinator()
   _ = coordinator.hear(1s, ann, 1, offer(north_total))
   expect coordinator.hear(2s, ann, 1, offer(north_parts)).events
     == [:evicted(north_total), :saved(north_parts, 1)]

@@ -1,3 +1,6 @@
+import random
+import ./lineage { PieceId }
+import ./model
 import ./plan
 import ./samples { chairs }
 import ./splitting
@@ -76,4 +79,101 @@ test "the run ends when every worker is gone for good, with the forecasts that w
 test "a figure that's too large names its piece" {
   source = chairs.replace(`"chair", 5`, `"chair", 9000000000000000000`)
   expect run_chairs(Faults {}, source: source) fails TooLarge { piece: "parts[south] r1" }
+}
+
+// Every machine may crash or be cut off, even all at once, but the first always comes back.
+fn make_faults(seed: Int, workers: Int) -> Faults {
+  var rng = random.stream(seed, 1), crashes = List<Outage>(), cuts = List<Outage>()
+  for _ in 0..rng.below(8) {
+    machine = 1 + rng.below(workers)
+    length: u32? = if machine > 1 and rng.chance(0.2) { none } else { u32(rng.below(70)) }
+    outage = Outage { machine, start: u32(rng.below(300)), length }
+    if rng.chance(0.7) { crashes.push(outage) } else { cuts.push(outage) }
+  }
+
+  loss_percent = [0, 0, 20, 50][rng.below(4)]
+  max_delay_ms = u16([0, 200, 3000, 40_000][rng.below(4)])
+  Faults { crashes, network: Conditions { loss_percent, max_delay_ms, cuts, seed } }
+}
+
+// Looks inside the vault and at every live member of the round, and not at what they've reported.
+fn Simulation.is_missing(self, id: PieceId, members: [WorkerId]) -> Bool {
+  @coordinator.vault.get(id) is none and members.all(member => {
+    worker = @live_worker(member) else return true
+    not worker.held.has(id) and worker.job?.piece != id
+  })
+}
+
+fn Simulation.is_needed(self, id: PieceId, members: [WorkerId]) -> Bool {
+  if @coordinator.unfinished.has(id) { return true }
+  for child, piece in @lineage.pieces {
+    if piece.parents.has(id) and @is_missing(child, members) and @is_needed(child, members) {
+      return true
+    }
+  }
+
+  false
+}
+
+// Checks the rules after every step of a run.
+fn audited_run(sample: Plan, faults: Faults) -> Outcome {
+  var simulation = Simulation.new(sample, splitting.split(sample), faults)
+  var members = List<WorkerId>()
+  while not simulation.is_over() {
+    first_new = simulation.journal.size
+    simulation.step()
+    expect simulation.now < 100h
+
+    vault = simulation.coordinator.vault
+    expect vault.copies.values().sum(saved => saved.rows.value.size) <= sample.budget_rows
+    for release in simulation.releases[..simulation.coordinator.releases_published] {
+      expect release.originals.all((id, _) => vault.originals.has(id))
+    }
+
+    for entry in simulation.journal[first_new..] {
+      if entry.event is :round_began(_, census) {
+        members = census.members.map(each => each.worker)
+      }
+
+      :started(starter, id) = entry.event else continue
+      expect members.has(starter)
+      expect simulation.is_missing(id, members.filter(member => member != starter))
+      expect simulation.live_worker(starter) is some(worker) and not worker.held.has(id)
+      expect simulation.is_needed(id, members)
+    }
+  }
+
+  simulation.outcome()
+}
+
+fn check_case(seed: Int) {
+  case = model.make_case(seed)
+  outcome = audited_run(plan.parse(case.source), make_faults(seed, case.workers))
+  expect outcome.forecasts.size == case.forecasts.size
+  for revision, forecast in outcome.forecasts {
+    expect forecast is some(rows)
+      and rows.size == case.forecasts[revision].size
+      and rows.all((key, quantity) => case.forecasts[revision].get(key) == quantity)
+  }
+}
+
+test "whatever fails, each revision gets the model's figures and no work is wasted" (seed: Int) {
+  check_case(seed)
+}
+
+// Generated numbers lean toward a few values, so this makes sure of many different plans.
+test "the same, for the first 500 seeds" {
+  set_time_limit(120s)
+  for seed in 0..500 { check_case(seed) }
+}
+
+test "on a sound network, only a worker that has crashed is written off" (seed: Int) {
+  case = model.make_case(seed)
+  faults = Faults { crashes: make_faults(seed, case.workers).crashes }
+  var down = Set<Size>()
+  for entry in audited_run(plan.parse(case.source), faults).journal {
+    if entry.event is :crashed(machine) { down.add(machine) }
+    if entry.event is :joined(worker) { down.swap_remove(worker.machine) }
+    if entry.event is :written_off(worker) { expect down.has(worker.machine) }
+  }
 }
