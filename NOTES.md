@@ -14,4 +14,4 @@
 4. Durable copies never take more than my budget.
 5. My original inputs are never dropped to make room.
 6. As long as one worker stays up and in touch, I get my forecast. If none does, I'm told so.
-7. The time that a copy is said to have spared is work that would really have been done without it.
+7. The time that copies are said to have spared is work that recovery would have needed without them.

@@ -1,7 +1,7 @@
 // Save it or recompute it. A worker decides whether a piece deserves a copy, and the vault's keeper
 // decides what gives way when the budget is full. The vault itself enforces the budget.
 import ./lineage { Lineage, PieceId }
-import ./recovery { seconds_to_build, trace_back }
+import ./recovery { parents_of, seconds_to_build, trace_back }
 import ./tables { Rows }
 import ./vault { SavedCopy, Vault }
 
@@ -35,21 +35,11 @@ pub fn make_room(
   var is_durable = vault.contents(lineage.pieces.size)
   seconds_before = seconds_to_build(lineage, unfinished, is_durable)
   is_durable[id] = true
-  evicted = least_valuable(vault, relied_on(lineage, unfinished, is_durable), shortfall)
+  is_relied_on = parents_of(lineage, trace_back(lineage, unfinished, is_durable))
+  evicted = least_valuable(vault, is_relied_on, shortfall)
   for other in evicted { is_durable[other] = false }
 
   if seconds_to_build(lineage, unfinished, is_durable) < seconds_before { evicted } else { none }
-}
-
-// Flags the pieces that the worst recovery would read.
-fn relied_on(lineage: Lineage, unfinished: [PieceId], is_durable: [Bool]) -> List<Bool> {
-  var is_read = List.filled(lineage.pieces.size, false)
-  for id, is_needed in trace_back(lineage, unfinished, is_durable) {
-    if not is_needed { continue }
-    for parent in lineage.pieces[id].parents { is_read[parent] = true }
-  }
-
-  is_read
 }
 
 // Picks copies that free enough rows: first those that nothing relies on, and then those that stand

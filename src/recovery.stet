@@ -55,3 +55,13 @@ pub fn seconds_to_build(lineage: Lineage, wanted: [PieceId], is_available: [Bool
 
   seconds
 }
+
+pub fn parents_of(lineage: Lineage, children: [Bool]) -> List<Bool> {
+  var is_parent = List.filled(lineage.pieces.size, false)
+  for id, is_child in children {
+    if not is_child { continue }
+    for parent in lineage.pieces[id].parents { is_parent[parent] = true }
+  }
+
+  is_parent
+}
