@@ -9,6 +9,26 @@ pub type LossPercent = Int where 0 <= it <= 99
 // A time when a machine is out of action. With no length, it lasts forever.
 pub data Outage { machine: Size, start: Seconds, length: Seconds? = none }
 
+Outage is Shown {
+  fn text(self) -> Text {
+    if @length is some(length) { "{@machine}@{@start}+{length}" } else { "{@machine}@{@start}" }
+  }
+}
+
+pub Outage is FromText {
+  misfit = "must be WORKER@START or WORKER@START+LENGTH, in whole seconds"
+
+  fn read(text: Str) -> Outage? {
+    (machine, times) = text.cut('@')
+    (start, length) = (try times).cut('+')
+    var outage = Outage { machine: try read_number(machine), start: try read_number(start) }
+    if length is some(digits) { outage.length = try read_number(digits) }
+    outage
+  }
+}
+
+fn read_number(digits: Str) -> u32? { u32.of(try digits.to_u64()) }
+
 pub data Conditions {
   loss_percent: LossPercent = 0,
   max_delay_ms: u16 = 200,

@@ -15,6 +15,8 @@ pub data Faults { crashes: List<Outage> = [], network: Conditions = Conditions {
 // There's a forecast for each revision, which is none if the workers were all lost first.
 pub data Outcome { forecasts: List<Rows?>, journal: List<Entry>, ended_at: Duration }
 
+pub fn Outcome.is_complete(self) -> Bool { @forecasts.all(forecast => forecast is not none) }
+
 type Happening =
   | publish(revision: Size)
   | crash(machine: Size)

@@ -1,0 +1,103 @@
+// Writes up a run: its forecasts, its copies and what recovery cost.
+import printf
+import unicode { Align }
+import ./journal { Entry }
+import ./lineage { Lineage, PieceId }
+import ./plan { Plan }
+import ./savings
+import ./simulation { Outcome }
+import ./splitting { Project, Release }
+
+// `undisturbed` is a run of the same plan with no faults.
+pub fn report(plan: Plan, project: Project, outcome: Outcome, undisturbed: Outcome) -> Text {
+  var sections = List.filled_by(outcome.forecasts.size, at => forecast(plan, project, outcome, at))
+  sections.push(copies(plan, project.lineage, outcome.journal))
+  sections.push(recovery(project.lineage, outcome.journal))
+  sections.push(verdict(outcome, undisturbed))
+  sections.join("\n")
+}
+
+// Formats a time as hours, minutes and seconds.
+fn clock(time: Duration) -> Text { work(time.seconds()) }
+
+fn work(seconds: Int) -> Text {
+  "{seconds / 3600}:{(seconds / 60 % 60).zero_pad(2)}:{(seconds % 60).zero_pad(2)}"
+}
+
+fn forecast(plan: Plan, project: Project, outcome: Outcome, revision: Size) -> Text {
+  table = plan.forecast()
+  title = "Forecast {printf.replace_control_chars(table.name)}, revision {revision + 1}"
+  rows = outcome.forecasts[revision] else return "{title}: unfinished\n"
+
+  var lines: List<List<Text>> = [table.columns + ["quantity"]]
+  for key in rows.keys().sorted() { lines.push((copy key) + [rows[key].with_commas()]) }
+  alignments = List.filled(table.columns.size, Align.left) + [Align.right]
+  ready_at = ready_time(project.releases[revision], outcome.journal)
+  "{title}, ready at {clock(ready_at)}\n" + unicode.format_table(lines, alignments)
+}
+
+fn ready_time(release: Release, journal: [Entry]) -> Duration {
+  results = Set.of(release.results)
+  last = journal.last_where(entry => entry.event is :delivered(id) and results.has(id))
+  max(release.at, last?.at else release.at)
+}
+
+fn copies(plan: Plan, lineage: Lineage, journal: [Entry]) -> Text {
+  accounts = savings.accounts(lineage, journal)
+  title = "Copies, with a budget of {plan.budget_rows.with_noun("row", "rows")}"
+  if accounts.is_empty() { return "{title}: none\n" }
+
+  var lines: List<List<Text>> = [["piece", "rows", "now", "reads", "spared"]]
+  var spared_seconds = 0, kept_rows = 0
+  for id, account in accounts {
+    state = if account.is_kept { "kept" } else { "evicted" }
+    lines.push([
+      lineage.name(id),
+      "{account.rows}",
+      state,
+      "{account.reads}",
+      work(account.spared_seconds),
+    ])
+    spared_seconds += account.spared_seconds
+    if account.is_kept { kept_rows += account.rows }
+  }
+
+  lines.push(["total", "{kept_rows}", "kept", "", work(spared_seconds)])
+  "{title}\n" + unicode.format_table(lines, [:left, :right, :left, :right, :right])
+}
+
+// A piece counts as recomputed even if its first attempt was cut short.
+fn recovery(lineage: Lineage, journal: [Entry]) -> Text {
+  crashes = journal.count(entry => entry.event is :crashed(_)).with_noun("crash", "crashes")
+  losses = journal.count(entry => entry.event is :transfer_lost(_, _))
+  title = "Recomputed after {crashes} and {losses.with_noun("lost transfer", "lost transfers")}"
+
+  var lines: List<List<Text>> = [["piece", "worker", "started", "cost"]]
+  var seen = Set<PieceId>(), total_seconds = 0
+  for entry in journal {
+    :started(worker, id) = entry.event else continue
+    if seen.add(id) { continue }
+    seconds = lineage.pieces[id].seconds
+    lines.push([lineage.name(id), "{worker.machine}", clock(entry.at), work(seconds)])
+    total_seconds += seconds
+  }
+
+  if lines.size == 1 { return "{title}: nothing\n" }
+  lines.push(["total", "", "", work(total_seconds)])
+  "{title}\n" + unicode.format_table(lines, [:left, :right, :right, :right])
+}
+
+fn verdict(outcome: Outcome, undisturbed: Outcome) -> Text {
+  for revision, rows in outcome.forecasts {
+    if rows is not none and rows != undisturbed.forecasts[revision] {
+      panic("a recovered forecast differs from the undisturbed one")
+    }
+  }
+
+  if not outcome.is_complete() {
+    return "Gave up at {clock(outcome.ended_at)}, with no workers left.\n"
+  }
+
+  "Finished at {clock(outcome.ended_at)}. "
+    + "An undisturbed run gives the same figures at {clock(undisturbed.ended_at)}.\n"
+}
