@@ -7,6 +7,7 @@ import ./plan { Invalid, Plan, WorkerCount }
 import ./report
 import ./simulation { Faults }
 import ./splitting
+import ./timeline
 
 // Computes a forecast on simulated workers, and reports what their saved copies spared.
 data Options {
@@ -18,6 +19,7 @@ data Options {
   seed: Int = 1,          // picks the delays and the losses
   workers: WorkerCount?,  // use this many workers, and not the plan's number
   budget: Size?,          // use this budget in rows, and not the plan's
+  timeline: Bool,         // list every event before the report
 }
 
 Options is cli.Cli {
@@ -66,9 +68,13 @@ fn run(options: Options) {
     fail Failure.no_forecast("a figure in {e.piece} is too large")
   }
 
-  io.write_stdout(report.report(chosen, project, outcome, undisturbed)) catch e {
-    fail Failure.write_failed("the output is incomplete: {e}")
+  var output = ""
+  if options.timeline {
+    output += timeline.timeline(project.lineage, outcome.journal) + "\n"
   }
+
+  output += report.report(chosen, project, outcome, undisturbed)
+  io.write_stdout(output) catch e { fail Failure.write_failed("the output is incomplete: {e}") }
 
   if not outcome.is_complete() {
     fail Failure.no_forecast("every worker was lost before the forecast was finished")

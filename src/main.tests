@@ -39,6 +39,22 @@ test "the report has each forecast, what each copy spared and what was recompute
   })
 }
 
+test "the timeline shows a crash being noticed and traced back to a copy" with scenarios {
+  recovery = """
+    0:01:45  worker 2 crashes
+    0:01:50  worker 1 finishes parts[north] r1
+    0:01:50  the vault declines parts[north] r1
+    0:02:15  worker 2 is written off
+    0:02:15  round 2 begins with worker 1
+    0:02:15  worker 1 reads the copy of regional[south] r1
+    0:02:15  worker 1 starts parts[south] r1
+    """
+
+  with_plan(chairs, () => {
+    expect run_command("plan --crash 2@105 --timeline").stdout.contains(recovery)
+  })
+}
+
 test "the options override the plan" with scenarios {
   with_plan(chairs, () => {
     output = run_command("plan --workers 1 --budget 0").stdout

@@ -18,7 +18,7 @@ pub fn report(plan: Plan, project: Project, outcome: Outcome, undisturbed: Outco
 }
 
 // Formats a time as hours, minutes and seconds.
-fn clock(time: Duration) -> Text { work(time.seconds()) }
+pub fn clock(time: Duration) -> Text { work(time.seconds()) }
 
 fn work(seconds: Int) -> Text {
   "{seconds / 3600}:{(seconds / 60 % 60).zero_pad(2)}:{(seconds % 60).zero_pad(2)}"
