@@ -14,7 +14,8 @@
 4. Durable copies never take more than my budget.
 5. My original inputs are never dropped to make room.
 6. As long as one worker stays up and in touch, I get my forecast. If none does, I'm told so.
-7. The time that copies are said to have spared is work that recovery would have needed without them.
+7. The time that copies are said to have spared is work that recovery would have needed without
+   them.
 
 ## Other rules
 - "Time spared" is workers' computing time, and not how much sooner the forecast came. Transfers
@@ -22,10 +23,10 @@
   piece that gets built after all loses its credit.
 - A worker that's silent for 30 seconds is written off, and its pieces count as missing even if it's
   only cut off. If it turns up again it rejoins with them, and is given twice as long next time.
-- A crash loses everything in a worker's memory, including the piece in progress. Starting that piece
-  again is reported as recomputing it.
-- A lost transfer is asked for again, and isn't recomputed while its sender has it. Each lost attempt
-  is counted in the report.
+- A crash loses everything in a worker's memory, including the piece in progress. Starting that
+  piece again is reported as recomputing it.
+- A lost transfer is asked for again, and isn't recomputed while its sender has it. Each lost
+  attempt is counted in the report.
 - Workers have unlimited memory, and compute one piece at a time.
 - The pieces of a forecast are delivered, and take none of the budget. An empty piece takes one row.
 - A step that the forecast doesn't depend on is never computed.

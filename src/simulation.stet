@@ -2,10 +2,10 @@
 // machines. Nodes learn nothing from it but their messages and the time.
 import ./coordinator { Coordinator }
 import ./journal { Entry, Event, Outbox }
+import ./lineage { Lineage }
 import ./network { Conditions, Network, Outage }
 import ./plan { Plan }
 import ./protocol { Address, Envelope, WorkerId, heartbeat_interval }
-import ./lineage { Lineage }
 import ./splitting { Project, Release }
 import ./tables { Rows }
 import ./worker { Worker }
