@@ -165,9 +165,20 @@ fn Coordinator.accept_result(edit self, id: PieceId, rows: Frozen<Rows>) {
 }
 
 fn Coordinator.consider_offer(edit self, id: PieceId, offered: SavedCopy) {
+  proved require not @vault.copies.has(id)
+
   evicted = copies.make_room(@lineage.value, @vault, @unfinished.keys(), id, offered)
     else return @outbox.events.push(:declined(id))
-  for other in evicted {
+  spec full = @vault
+  for at, other in evicted {
+    invariant every later in at..evicted.size {
+      identical(@vault.copies.get(evicted[later]), full.copies.get(evicted[later]))
+    }
+
+    invariant @vault.used_rows == full.used_rows - full.rows_of(evicted[..at])
+    invariant @vault.budget_rows == full.budget_rows
+    invariant not @vault.copies.has(id)
+
     @vault.evict(other)
     @outbox.events.push(:evicted(other))
   }

@@ -46,6 +46,10 @@ test "a copy takes the place of the ancestor that it makes redundant" {
   expect evictions(3, [(south_total, 2), (north_total, 1)], north_parts, 1) == [north_total]
 }
 
+test "a copy that needs the whole budget takes the place of several, even an empty one" {
+  expect evictions(3, [(north_total, 2), (south_total, 0)], order, 3) == [north_total, south_total]
+}
+
 test "an exchange that wouldn't shorten recovery is declined" {
   expect evictions(1, [(north_total, 1)], south_total, 1) is none
   expect evictions(2, [(north_total, 1), (south_total, 1)], north_parts, 2) is none

@@ -34,8 +34,14 @@ pub fn Vault.add_original(edit self, id: PieceId, rows: Frozen<Rows>) {
 
 pub fn Vault.free_rows(self) -> Int { @budget_rows - @used_rows }
 
+// The rows of the budget that these copies take.
+pub spec fn Vault.rows_of(self, ids: [PieceId]) -> Int {
+  ids.sum(id => if @copies.get(id) is some(saved) { saved.size() } else { 0 })
+}
+
 pub fn Vault.save(edit self, id: PieceId, saved: SavedCopy) {
   require not @copies.has(id), saved.size() <= @free_rows()
+  proved require not @copies.has(id), saved.size() <= @free_rows()
   claim @copies.has(id) and identical(@copies[id], saved)
 
   @copies[id] = saved
@@ -44,6 +50,7 @@ pub fn Vault.save(edit self, id: PieceId, saved: SavedCopy) {
 
 pub fn Vault.evict(edit self, id: PieceId) {
   require @copies.has(id)
+  proved require @copies.has(id)
 
   @used_rows -= @copies[id].size()
   @copies.swap_remove(id)
