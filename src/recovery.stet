@@ -2,6 +2,16 @@
 // with a flag for each piece.
 import ./lineage { Lineage, PieceId }
 
+// A piece has to be built if it's missing, and is either wanted or a parent of one that has to be.
+pub spec fn must_build(lineage: Lineage, wanted: [PieceId], is_available: [Bool], id: Int) -> Bool {
+  decreases lineage.pieces.size - id
+
+  if not 0 <= id < min(lineage.pieces.size, is_available.size) or is_available[id] { return false }
+  wanted.has(id) or any child in id + 1..lineage.pieces.size {
+    lineage.pieces[child].parents.has(id) and must_build(lineage, wanted, is_available, child)
+  }
+}
+
 // Returns the pieces that have to be computed to have all the wanted ones.
 pub fn trace_back(lineage: Lineage, wanted: [PieceId], is_available: [Bool]) -> List<Bool> {
   require is_available.size == lineage.pieces.size
@@ -24,6 +34,9 @@ pub fn trace_back(lineage: Lineage, wanted: [PieceId], is_available: [Bool]) -> 
     }
   }
 
+  // Those leave just one answer.
+  claim every id in 0..result.size { result[id] == must_build(lineage, wanted, is_available, id) }
+
   var is_needed = List.filled(lineage.pieces.size, false)
   for id in wanted {
     if not is_available[id] { is_needed[id] = true }
@@ -37,7 +50,28 @@ pub fn trace_back(lineage: Lineage, wanted: [PieceId], is_available: [Bool]) -> 
     }
   }
 
+  proof trace_is_unique(lineage, wanted, is_available, is_needed, 0)
   is_needed
+}
+
+proof fn trace_is_unique(
+  lineage: Lineage,
+  wanted: [PieceId],
+  is_available: [Bool],
+  trace: [Bool],
+  from: Size,
+) {
+  require trace.size == lineage.pieces.size, is_available.size == trace.size
+  require every id in 0..trace.size {
+    trace[id] == (not is_available[id] and (wanted.has(id) or is_parent_of_any(lineage, id, trace)))
+  }
+
+  claim every id in from..trace.size { trace[id] == must_build(lineage, wanted, is_available, id) }
+  decreases trace.size - from
+
+  if from < trace.size {
+    trace_is_unique(lineage, wanted, is_available, trace, from + 1)
+  }
 }
 
 spec fn is_parent_of_any(lineage: Lineage, id: Int, children: [Bool]) -> Bool {
