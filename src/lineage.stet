@@ -55,6 +55,12 @@ pub fn Lineage.all_belong_to(self, ids: [PieceId], revision: Size) -> Bool {
 
 pub fn Lineage.is_original(self, id: PieceId) -> Bool { @tables[@pieces[id].table].step is none }
 
+pub spec fn Lineage.is_derived(self, id: Int) -> Bool {
+  @pieces.get(id) is some(piece)
+    and @tables.get(piece.table) is some(table)
+    and table.step is not none
+}
+
 pub fn Lineage.is_result(self, id: PieceId) -> Bool { @pieces[id].table == @tables.size - 1 }
 
 // Computes a derived piece from the rows of its parents, which `held` has to have.

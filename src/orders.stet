@@ -1,7 +1,7 @@
 // Turns a census into one worker's share of a round. Every member works out the same schedule.
 import ./lineage { Lineage, PieceId }
-import ./protocol { Address, Census, WorkerId }
-import ./recovery { trace_back }
+import ./protocol { Address, Census, Inventory, WorkerId }
+import ./recovery { must_build, trace_back }
 
 pub data Orders {
   to_build: List<PieceId> = [],                  // parents come before their children
@@ -12,13 +12,55 @@ pub data Orders {
 // For each piece that a member holds or is to build, which member that is and when it'll have it.
 data Placement { member: Size, ready_at: Duration }
 
-pub fn orders_for(worker: WorkerId, lineage: Lineage, census: Census) -> Orders {
-  var placements = place_survivors(lineage, census)
-  is_durable = census.progress.is_durable
-  is_available = List.filled_by(placements.size, id => placements[id] is not none or is_durable[id])
-  is_missing = trace_back(lineage, census.progress.unfinished, is_available)
-  schedule(edit placements, lineage, census, is_missing)
+data Schedule { is_missing: List<Bool>, placements: List<Placement?> }
 
+// A flag for each piece, which is set if the vault or a member has it.
+spec fn survivors(lineage: Lineage, census: Census) -> [Bool] {
+  range_list(0, lineage.pieces.size).map(id => {
+    census.progress.is_durable.get(id) == true
+      or any member in census.members { has_piece(member, lineage, id) }
+  })
+}
+
+// A piece in progress counts, but an original doesn't, since those are read from the vault.
+spec fn has_piece(member: Inventory, lineage: Lineage, id: Int) -> Bool {
+  (member.job is some(job) and job.piece == id) or (lineage.is_derived(id) and member.held.has(id))
+}
+
+spec fn is_missing_and_needed(lineage: Lineage, census: Census, id: Int) -> Bool {
+  must_build(lineage, census.progress.unfinished, survivors(lineage, census), id)
+}
+
+// Each piece that's missing and needed goes to some member, unless working out the orders panics.
+pub proof fn no_piece_is_left_out(lineage: Lineage, census: Census, id: PieceId) {
+  require is_missing_and_needed(lineage, census, id), not census.members.is_empty()
+  require every member in census.members { orders_for(member.worker, lineage, census) returns _ }
+  claim any member in census.members { orders_for(member.worker, lineage, census).to_build.has(id) }
+}
+
+// No piece goes to two workers.
+pub proof fn no_piece_is_shared(lineage: Lineage, census: Census, a: WorkerId, b: WorkerId) {
+  require a != b
+  require orders_for(a, lineage, census) returns _, orders_for(b, lineage, census) returns _
+  claim every id in orders_for(a, lineage, census).to_build {
+    not orders_for(b, lineage, census).to_build.has(id)
+  }
+}
+
+pub fn orders_for(worker: WorkerId, lineage: Lineage, census: Census) -> Orders {
+  // A worker is given only pieces that are missing and needed, each once and after its parents.
+  claim every id in result.to_build { is_missing_and_needed(lineage, census, id) }
+  claim every at in 1..result.to_build.size { result.to_build[at - 1] < result.to_build[at] }
+
+  // Its share comes from a schedule that doesn't depend on who asks.
+  claim schedule_for(lineage, census) returns _
+  spec agreed = schedule_for(lineage, census)
+  claim every id in 0..lineage.pieces.size {
+    result.to_build.has(id)
+      == (agreed.is_missing[id] and is_placed_on(worker, census, agreed.placements[id]))
+  }
+
+  Schedule { is_missing, placements } = schedule_for(lineage, census)
   me = Address.worker(worker)
   var orders = Orders {}
   for id, piece in lineage.pieces {
@@ -42,6 +84,31 @@ pub fn orders_for(worker: WorkerId, lineage: Lineage, census: Census) -> Orders 
   orders
 }
 
+spec fn is_placed_on(worker: WorkerId, census: Census, placement: Placement?) -> Bool {
+  placement is some(place) and census.members.get(place.member)?.worker == worker
+}
+
+fn schedule_for(lineage: Lineage, census: Census) -> Schedule {
+  claim result.is_missing.size == lineage.pieces.size
+    and result.placements.size == lineage.pieces.size
+  claim every id, is_missing in result.is_missing {
+    is_missing == is_missing_and_needed(lineage, census, id)
+  }
+
+  claim every id, is_missing in result.is_missing {
+    if is_missing {
+      result.placements[id] is some(place) and place.member < census.members.size
+    }
+  }
+
+  var placements = place_survivors(lineage, census)
+  is_durable = census.progress.is_durable
+  is_available = List.filled_by(placements.size, id => placements[id] is not none or is_durable[id])
+  is_missing = trace_back(lineage, census.progress.unfinished, is_available)
+  place_missing(edit placements, lineage, census, is_missing)
+  Schedule { is_missing, placements }
+}
+
 // The vault is the source only of what no worker has.
 fn source(census: Census, placement: Placement?) -> Address {
   if placement is some(place) { :worker(census.members[place.member].worker) } else { :coordinator }
@@ -49,15 +116,38 @@ fn source(census: Census, placement: Placement?) -> Address {
 
 // A piece that's still being computed isn't missing. Originals are always read from the vault.
 fn place_survivors(lineage: Lineage, census: Census) -> List<Placement?> {
+  claim result.size == lineage.pieces.size
+  claim every id, placement in result {
+    (placement is not none) == any member in census.members { has_piece(member, lineage, id) }
+  }
+
   var placements = List<Placement?>.filled(lineage.pieces.size, none)
   for member, inventory in census.members {
+    invariant every id, placement in placements {
+      (placement is not none) == any done in census.members[..member] { done.job?.piece == id }
+    }
+
     if inventory.job is some(job) {
       placements[job.piece] = Placement { member, ready_at: job.done_at }
     }
   }
 
+  spec in_progress = placements
   for member, inventory in census.members {
-    for id in inventory.held {
+    invariant every id, placement in placements {
+      (placement is not none)
+        == (in_progress[id] is not none
+          or any done in census.members[..member] { has_piece(done, lineage, id) })
+    }
+
+    spec before = placements
+    for at, id in inventory.held {
+      invariant every other, placement in placements {
+        (placement is not none)
+          == (before[other] is not none
+            or (lineage.is_derived(other) and inventory.held[..at].has(other)))
+      }
+
       if not lineage.is_original(id) {
         placements[id] = Placement { member, ready_at: census.taken_at }
       }
@@ -69,12 +159,20 @@ fn place_survivors(lineage: Lineage, census: Census) -> List<Placement?> {
 
 // Gives each missing piece to the member that could start it first. A tie goes to the one that has
 // most of its parents, which saves transfers.
-fn schedule(
+fn place_missing(
   edit placements: List<Placement?>,
   lineage: Lineage,
   census: Census,
   is_missing: [Bool],
 ) {
+  proved require placements.size == lineage.pieces.size, is_missing.size == placements.size
+  claim placements.size == old placements.size
+  claim every id, placement in placements {
+    if is_missing[id] {
+      placement is some(place) and place.member < census.members.size
+    }
+  }
+
   var free_at = census.members.map(inventory => inventory.job?.done_at else census.taken_at)
   for id, piece in lineage.pieces {
     if not is_missing[id] { continue }

@@ -38,14 +38,37 @@ pub fn trace_back(lineage: Lineage, wanted: [PieceId], is_available: [Bool]) -> 
   claim every id in 0..result.size { result[id] == must_build(lineage, wanted, is_available, id) }
 
   var is_needed = List.filled(lineage.pieces.size, false)
-  for id in wanted {
+  for at, id in wanted {
+    invariant is_supplied(wanted[..at], is_available, is_needed)
+
     if not is_available[id] { is_needed[id] = true }
   }
 
   // Parents come before their children, so one pass from the end finds every ancestor.
   for id in reverse 0..is_needed.size {
+    invariant is_supplied(wanted, is_available, is_needed)
+    invariant every done in id..is_needed.size {
+      if is_needed[done] {
+        is_supplied(lineage.pieces[done].parents, is_available, is_needed)
+      }
+    }
+
+    invariant every other in 0..is_needed.size {
+      if is_needed[other] {
+        not is_available[other]
+          and (wanted.has(other) or is_parent_of_any(lineage, other, is_needed))
+      }
+    }
+
     if not is_needed[id] { continue }
-    for parent in lineage.pieces[id].parents {
+    spec before = is_needed
+    for at, parent in lineage.pieces[id].parents {
+      invariant every other in 0..is_needed.size {
+        is_needed[other]
+          == (before[other]
+            or (not is_available[other] and lineage.pieces[id].parents[..at].has(other)))
+      }
+
       if not is_available[parent] { is_needed[parent] = true }
     }
   }
@@ -71,6 +94,12 @@ proof fn trace_is_unique(
 
   if from < trace.size {
     trace_is_unique(lineage, wanted, is_available, trace, from + 1)
+  }
+}
+
+spec fn is_supplied(ids: [PieceId], is_available: [Bool], is_needed: [Bool]) -> Bool {
+  every id in ids {
+    id < min(is_available.size, is_needed.size) and (is_available[id] or is_needed[id])
   }
 }
 
