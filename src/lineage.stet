@@ -29,28 +29,29 @@ pub type Lineage { pub readonly tables: List<Table>, pub readonly pieces: List<P
 
 pub fn Lineage.new(take tables: List<Table>) -> Lineage { Lineage { tables } }
 
-pub fn Piece.belongs_to(self, revision: Size) -> Bool {
+pub spec fn Piece.belongs_to(self, revision: Int) -> Bool {
   @first_revision <= revision <= @last_revision
 }
 
+pub spec fn Lineage.all_belong_to(self, ids: [PieceId], revision: Int) -> Bool {
+  every id in ids { id < @pieces.size and @pieces[id].belongs_to(revision) }
+}
+
 pub fn Lineage.add(edit self, take piece: Piece) -> PieceId {
-  require piece.first_revision == piece.last_revision
-  require @all_belong_to(piece.parents, piece.first_revision)
+  proved require piece.first_revision == piece.last_revision
+  proved require @all_belong_to(piece.parents, piece.first_revision)
+  claim result == old @pieces.size and @pieces == old @pieces + [piece]
 
   @pieces.push(piece)
   @pieces.size - 1
 }
 
-// Records that a piece is the same in the next revision.
-pub fn Lineage.carry_over(edit self, id: PieceId) {
-  require id < @pieces.size
-  require @all_belong_to(@pieces[id].parents, @pieces[id].last_revision + 1)
+// Records that a piece is still the same in this revision.
+pub fn Lineage.carry_over(edit self, id: PieceId, revision: Size) {
+  proved require id < @pieces.size and revision - 1 <= @pieces[id].last_revision <= revision
+  proved require @all_belong_to(@pieces[id].parents, revision)
 
-  @pieces[id].last_revision += 1
-}
-
-pub fn Lineage.all_belong_to(self, ids: [PieceId], revision: Size) -> Bool {
-  ids.all(id => id < @pieces.size and @pieces[id].belongs_to(revision))
+  @pieces[id].last_revision = revision
 }
 
 pub fn Lineage.is_original(self, id: PieceId) -> Bool { @tables[@pieces[id].table].step is none }

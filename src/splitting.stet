@@ -16,31 +16,36 @@ data Parents { left: List<PieceId> = [], right: List<PieceId> = [] }
 
 type Splitter {
   lineage: Lineage,
-  layouts: List<Layout>,
   originals: Map<PieceId, Frozen<Rows>> = Map(),
   revision: Size = 0,
 }
-
-pub fn split(plan: Plan) -> Project {
-  var splitter = Splitter {
-    lineage: Lineage.new(plan.tables),
-    layouts: List.filled(plan.tables.size, Layout()),
+  claim every piece in @lineage.pieces { piece.last_revision <= @revision }
+  claim every id, _ in @originals {
+    id < @lineage.pieces.size and @lineage.pieces[id].parents.is_empty()
   }
 
-  var releases = List<Release>()
+pub fn split(plan: Plan) -> Project {
+  // Each revision has a forecast whose pieces belong to it. By the claim on Lineage, so do all of
+  // their ancestors.
+  claim result.releases.size == plan.revisions.size
+  claim every number, release in result.releases {
+    result.lineage.all_belong_to(release.results, number)
+  }
+
+  var splitter = Splitter { lineage: Lineage.new(plan.tables) }
+  var layouts = List.filled(plan.tables.size, Layout()), releases = List<Release>()
   for number, revision in plan.revisions {
-    splitter.revision = number
-    first_new = splitter.lineage.pieces.size
-    for id, table in plan.tables {
-      match table.step {
-        none => splitter.split_input(id, table, revision.changes.get(id) else Rows())
-        some(step) =>
-          splitter.split_step(id, step, parents_by_label(plan, table, step, splitter.layouts))
-      }
+    invariant splitter.revision <= number and releases.size == number
+    invariant every layout in layouts { is_from(number - 1, layout, splitter.lineage) }
+    invariant every earlier, release in releases {
+      splitter.lineage.all_belong_to(release.results, earlier)
     }
 
-    results = splitter.layouts[plan.tables.size - 1].values()
-    if not splitter.lineage.all_belong_to(results, number) { panic("a forecast mixes revisions") }
+    splitter.revision = number
+    first_new = splitter.lineage.pieces.size
+    layouts = splitter.split_tables(plan, layouts)
+
+    results = layouts[plan.tables.size - 1].values()
     originals = splitter.originals.filter((id, _) => id >= first_new)
     releases.push(Release { at: revision.at, originals, results })
   }
@@ -48,33 +53,106 @@ pub fn split(plan: Plan) -> Project {
   Project { lineage: take splitter.lineage, releases }
 }
 
-fn Splitter.split_input(edit self, id: TableId, table: Table, changes: Rows) {
+spec fn is_from(revision: Int, layout: Layout, lineage: Lineage) -> Bool {
+  every _, id in layout {
+    id < lineage.pieces.size and lineage.pieces[id].belongs_to(revision)
+  }
+}
+
+// Within one revision, pieces are only added or carried over.
+spec fn Splitter.follows(self, before: Splitter) -> Bool {
+  @revision == before.revision
+    and @lineage.pieces.size >= before.lineage.pieces.size
+    and every id, piece in before.lineage.pieces {
+      @lineage.pieces[id].first_revision == piece.first_revision
+        and @lineage.pieces[id].last_revision >= piece.last_revision
+    }
+}
+
+// Returns each table's layout. They start empty, so that a step can't read a piece that's left over
+// from the previous revision.
+fn Splitter.split_tables(edit self, plan: Plan, previous: [Layout]) -> List<Layout> {
+  proved require every layout in previous { is_from(@revision - 1, layout, @lineage) }
+  claim every layout in result { is_from(@revision, layout, @lineage) }
+  claim @follows(old self)
+
+  changes = plan.revisions[@revision].changes
+  var layouts = List<Layout>()
+  for id, table in plan.tables {
+    layouts.push(match table.step {
+      none => @split_input(id, table, previous[id], changes.get(id) else Rows())
+      some(step) =>
+        @split_step(id, step, previous[id], parents_by_label(plan, table, step, layouts))
+    })
+  }
+
+  layouts
+}
+
+fn Splitter.split_input(
+  edit self,
+  id: TableId,
+  table: Table,
+  previous: Layout,
+  changes: Rows,
+) -> Layout {
+  proved require is_from(@revision - 1, previous, @lineage)
+  claim is_from(@revision, result, @lineage) and @follows(old self)
+
   label_columns = positions(table.columns, table.split_by)
   var pieces = Map<Key, Rows>()
-  for label, piece in @layouts[id] { pieces[label] = @originals[piece].value }
+  for label, piece in previous { pieces[label] = @originals[piece].value }
   for key, quantity in changes {
     pieces.get_or_insert(select(key, label_columns), Rows())[key] = quantity
   }
 
+  var layout = Layout()
   for label, rows in pieces {
-    if @layouts[id].get(label) is some(previous) and @originals[previous].value == rows {
-      // allow(slow-guard): it's the check that revisions aren't mixed
-      @lineage.carry_over(previous)
+    invariant is_from(@revision, layout, @lineage) and @follows(old self)
+
+    if previous.get(label) is some(same) and @originals[same].value == rows {
+      @lineage.carry_over(same, @revision)
+      layout[label] = same
     } else {
-      piece = @add(Piece { table: id, label, first_revision: @revision, last_revision: @revision })
+      piece = @lineage.add(Piece {
+        table: id,
+        label,
+        first_revision: @revision,
+        last_revision: @revision,
+      })
+
       @originals[piece] = Frozen.of(rows)
+      layout[label] = piece
     }
   }
+
+  layout
 }
 
-fn Splitter.split_step(edit self, id: TableId, step: Step, pieces: Map<Key, Parents>) {
+fn Splitter.split_step(
+  edit self,
+  id: TableId,
+  step: Step,
+  previous: Layout,
+  pieces: Map<Key, Parents>,
+) -> Layout {
+  proved require is_from(@revision - 1, previous, @lineage)
+  proved require every _, operands in pieces {
+    @lineage.all_belong_to(operands.left + operands.right, @revision)
+  }
+
+  claim is_from(@revision, result, @lineage) and @follows(old self)
+
+  var layout = Layout()
   for label, operands in pieces {
+    invariant is_from(@revision, layout, @lineage) and @follows(old self)
+
     parents = operands.left + operands.right
-    if @layouts[id].get(label) is some(previous) and @lineage.pieces[previous].parents == parents {
-      // allow(slow-guard): it's the check that revisions aren't mixed
-      @lineage.carry_over(previous)
+    if previous.get(label) is some(same) and @lineage.pieces[same].parents == parents {
+      @lineage.carry_over(same, @revision)
+      layout[label] = same
     } else {
-      _ = @add(Piece {
+      layout[label] = @lineage.add(Piece {
         table: id,
         label,
         parents,
@@ -85,18 +163,27 @@ fn Splitter.split_step(edit self, id: TableId, step: Step, pieces: Map<Key, Pare
       })
     }
   }
+
+  layout
 }
 
-// A revision never removes a label, so a layout only has entries added or replaced.
-fn Splitter.add(edit self, piece: Piece) -> PieceId {
-  // allow(slow-guard): it's the check that revisions aren't mixed
-  id = @lineage.add(piece)
-  @layouts[piece.table][piece.label] = id
-  id
+spec fn is_laid_out(id: PieceId, layouts: [Layout]) -> Bool {
+  any layout in layouts {
+    any _, piece in layout { piece == id }
+  }
+}
+
+spec fn has_parents_in(layouts: [Layout], pieces: Map<Key, Parents>) -> Bool {
+  every _, parents in pieces {
+    (every id in parents.left { is_laid_out(id, layouts) })
+      and (every id in parents.right { is_laid_out(id, layouts) })
+  }
 }
 
 // Works out which pieces a step's table has, and which pieces each one is derived from.
 fn parents_by_label(plan: Plan, table: Table, step: Step, layouts: [Layout]) -> Map<Key, Parents> {
+  claim has_parents_in(layouts, result)
+
   right_id = step.right else step.left
   left = plan.tables[step.left]
   right = plan.tables[right_id]
@@ -121,7 +208,11 @@ fn parents_by_label(plan: Plan, table: Table, step: Step, layouts: [Layout]) -> 
   extra = right.split_by.filter(name => not left.split_by.has(name))
   candidates = layouts[right_id].entry_list().group_by(entry => narrow(entry.key, right, common))
   for label, id in layouts[step.left] {
+    invariant has_parents_in(layouts, pieces)
+
     matches = candidates.get(narrow(label, left, common)) else []
+    prove every entry in matches { layouts[right_id].entry_list().has(entry) }
+    prove every entry in matches { is_laid_out(entry.value, layouts) }
     if step.operation is :subtract {
       pieces[label] = Parents { left: [id], right: matches.map(entry => entry.value) }
     } else {

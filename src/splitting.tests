@@ -1,3 +1,4 @@
+import ./model
 import ./plan
 import ./samples { chairs }
 
@@ -39,4 +40,14 @@ test "a new store changes its region's total" {
   project = split(plan.parse(chairs.replace(`"bath", "chair", 6`, `"hove", "chair", 6`)))
   expect ancestry(project.lineage)
     .has("regional[south] r2 <- sales[south,bath] r1, sales[south,hove] r2")
+}
+
+test "a piece is never made anew from the parents that it already had" {
+  for seed in 0..500 {
+    pieces = split(plan.parse(model.make_case(seed).source)).lineage.pieces
+    derived = pieces.filter(piece => not piece.parents.is_empty())
+    expect Set.of(
+      derived.map(piece => (piece.table, copy piece.label, piece.parents.sorted()))
+    ).size == derived.size
+  }
 }
