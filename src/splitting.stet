@@ -2,7 +2,7 @@
 // shared with the revision before, and every other piece gets a new id.
 import ./lineage { Lineage, Piece, PieceId }
 import ./plan { Plan, Step, Table, TableId, positions }
-import ./tables { Key, Rows, select }
+import ./tables { Key, Quantity, Rows, select }
 
 // What a revision brings: its new pieces of input, and the pieces that make up its forecast.
 pub data Release { at: Duration, originals: Map<PieceId, Frozen<Rows>>, results: List<PieceId> }
@@ -15,14 +15,46 @@ type Layout = Map<Key, PieceId>
 data Parents { left: List<PieceId> = [], right: List<PieceId> = [] }
 
 type Splitter {
+  plan: read Plan,
   lineage: Lineage,
   originals: Map<PieceId, Frozen<Rows>> = Map(),
   revision: Size = 0,
 }
   claim every piece in @lineage.pieces { piece.last_revision <= @revision }
-  claim every id, _ in @originals {
-    id < @lineage.pieces.size and @lineage.pieces[id].parents.is_empty()
+  claim every id, rows in @originals {
+    @lineage.pieces.get(id) is some(piece)
+      and piece.parents.is_empty()
+      and is_true_to(@plan, piece, rows.value)
   }
+
+// In each revision that it belongs to, an input's piece has just the rows that the plan gives it.
+spec fn is_true_to(plan: Plan, piece: Piece, rows: Rows) -> Bool {
+  is_input(plan, piece.table) and every revision in piece.first_revision..=piece.last_revision {
+    every key: Key {
+      rows.get(key) == figure(plan, revision, piece.table, piece.label, key)
+    }
+  }
+}
+
+spec fn is_input(plan: Plan, id: TableId) -> Bool {
+  plan.tables.get(id) is some(table) and table.step is none
+}
+
+// The latest figure for the key as of this revision, if its row goes under this label.
+spec fn figure(plan: Plan, revision: Int, id: TableId, label: Key, key: Key) -> Quantity? {
+  decreases revision + 1
+
+  changes = (try plan.revisions.get(revision)).changes
+  if not goes_under(label, try plan.tables.get(id), key) { return none }
+  if changes.get(id) is some(rows) and rows.has(key) { return rows[key] }
+  figure(plan, revision - 1, id, label, key)
+}
+
+spec fn goes_under(label: Key, table: Table, key: Key) -> Bool {
+  label.size == table.split_by.size and every at, name in table.split_by {
+    table.columns.find(name) is some(column) and key.get(column) == label[at]
+  }
+}
 
 pub fn split(plan: Plan) -> Project {
   // Each revision has a forecast whose pieces belong to it. By the claim on Lineage, so do all of
@@ -32,18 +64,30 @@ pub fn split(plan: Plan) -> Project {
     result.lineage.all_belong_to(release.results, number)
   }
 
-  var splitter = Splitter { lineage: Lineage.new(plan.tables) }
+  // The inputs that belong to a revision have its figures, and no other revision's.
+  claim every release in result.releases {
+    every id, rows in release.originals {
+      result.lineage.pieces.get(id) is some(piece) and is_true_to(plan, piece, rows.value)
+    }
+  }
+
+  var splitter = Splitter { plan, lineage: Lineage.new(plan.tables) }
   var layouts = List.filled(plan.tables.size, Layout()), releases = List<Release>()
   for number, revision in plan.revisions {
     invariant splitter.revision <= number and releases.size == number
-    invariant every layout in layouts { is_from(number - 1, layout, splitter.lineage) }
+    invariant identical(splitter.plan, plan)
+    invariant every id, layout in layouts { splitter.is_layout_of(id, number - 1, layout) }
+    invariant every release in releases {
+      every id, rows in release.originals { identical(splitter.originals.get(id), some(rows)) }
+    }
+
     invariant every earlier, release in releases {
       splitter.lineage.all_belong_to(release.results, earlier)
     }
 
     splitter.revision = number
     first_new = splitter.lineage.pieces.size
-    layouts = splitter.split_tables(plan, layouts)
+    layouts = splitter.split_tables(layouts)
 
     results = layouts[plan.tables.size - 1].values()
     originals = splitter.originals.filter((id, _) => id >= first_new)
@@ -53,34 +97,55 @@ pub fn split(plan: Plan) -> Project {
   Project { lineage: take splitter.lineage, releases }
 }
 
-spec fn is_from(revision: Int, layout: Layout, lineage: Lineage) -> Bool {
-  every _, id in layout {
-    id < lineage.pieces.size and lineage.pieces[id].belongs_to(revision)
+// Each entry is the revision's piece for its label, and an input has an entry for each of its rows.
+spec fn Splitter.is_layout_of(self, id: TableId, revision: Int, layout: Layout) -> Bool {
+  is_from(id, revision, layout, @lineage)
+    and if is_input(@plan, id) {
+      every label: Key {
+        every key: Key {
+          layout.has(label) or figure(@plan, revision, id, label, key) is none
+        }
+      }
+    }
+}
+
+spec fn is_from(table: TableId, revision: Int, layout: Layout, lineage: Lineage) -> Bool {
+  every label, id in layout {
+    lineage.pieces.get(id) is some(piece)
+      and piece.belongs_to(revision)
+      and piece.table == table
+      and piece.label == label
   }
 }
 
 // Within one revision, pieces are only added or carried over.
 spec fn Splitter.follows(self, before: Splitter) -> Bool {
   @revision == before.revision
+    and identical(@plan, before.plan)
+    and (every id, rows in before.originals { identical(@originals.get(id), some(rows)) })
     and @lineage.pieces.size >= before.lineage.pieces.size
     and every id, piece in before.lineage.pieces {
       @lineage.pieces[id].first_revision == piece.first_revision
+        and @lineage.pieces[id].table == piece.table
+        and @lineage.pieces[id].label == piece.label
         and @lineage.pieces[id].last_revision >= piece.last_revision
     }
 }
 
 // Returns each table's layout. They start empty, so that a step can't read a piece that's left over
 // from the previous revision.
-fn Splitter.split_tables(edit self, plan: Plan, previous: [Layout]) -> List<Layout> {
-  proved require every layout in previous { is_from(@revision - 1, layout, @lineage) }
-  claim every layout in result { is_from(@revision, layout, @lineage) }
+fn Splitter.split_tables(edit self, previous: [Layout]) -> List<Layout> {
+  proved require every id, layout in previous { @is_layout_of(id, @revision - 1, layout) }
+  claim every id, layout in result { @is_layout_of(id, @revision, layout) }
   claim @follows(old self)
 
-  changes = plan.revisions[@revision].changes
+  plan = @plan
   var layouts = List<Layout>()
   for id, table in plan.tables {
+    invariant @follows(old self) and layouts.size == id
+
     layouts.push(match table.step {
-      none => @split_input(id, table, previous[id], changes.get(id) else Rows())
+      none => @split_input(id, previous[id], @rows_by_label(id, previous[id]))
       some(step) =>
         @split_step(id, step, previous[id], parents_by_label(plan, table, step, layouts))
     })
@@ -89,27 +154,73 @@ fn Splitter.split_tables(edit self, plan: Plan, previous: [Layout]) -> List<Layo
   layouts
 }
 
+spec fn cell(pieces: Map<Key, Rows>, label: Key, key: Key) -> Quantity? {
+  (try pieces.get(label)).get(key)
+}
+
+// The pieces have all of an input's rows in this revision, and no others.
+spec fn Splitter.is_whole_input(self, id: TableId, pieces: Map<Key, Rows>) -> Bool {
+  every label: Key {
+    every key: Key {
+      cell(pieces, label, key) == figure(@plan, @revision, id, label, key)
+    }
+  }
+}
+
+// Applies this revision's changes to an input's previous pieces.
+fn Splitter.rows_by_label(self, id: TableId, previous: Layout) -> Map<Key, Rows> {
+  proved require is_input(@plan, id)
+  proved require @is_layout_of(id, @revision - 1, previous)
+  claim @is_whole_input(id, result)
+
+  table = @plan.tables[id]
+  label_columns = positions(table.columns, table.split_by)
+  var pieces = Map<Key, Rows>()
+  for label, piece in previous {
+    invariant every other: Key {
+      every key: Key {
+        cell(pieces, other, key)
+          == if _rest.has(other) { none } else { figure(@plan, @revision - 1, id, other, key) }
+      }
+    }
+
+    pieces[label] = @originals[piece].value
+  }
+
+  changes = @plan.revisions[@revision].changes.get(id) else return pieces
+  for key, quantity in changes {
+    invariant every label: Key {
+      every other: Key {
+        revision = if _rest.has(other) { @revision - 1 } else { @revision }
+        cell(pieces, label, other) == figure(@plan, revision, id, label, other)
+      }
+    }
+
+    label = select(key, label_columns)
+    prove every other: Key { goes_under(other, table, key) == (other == label) }
+    pieces.get_or_insert(label, Rows())[key] = quantity
+  }
+
+  pieces
+}
+
 fn Splitter.split_input(
   edit self,
   id: TableId,
-  table: Table,
   previous: Layout,
-  changes: Rows,
+  pieces: Map<Key, Rows>,
 ) -> Layout {
-  proved require is_from(@revision - 1, previous, @lineage)
-  claim is_from(@revision, result, @lineage) and @follows(old self)
-
-  label_columns = positions(table.columns, table.split_by)
-  var pieces = Map<Key, Rows>()
-  for label, piece in previous { pieces[label] = @originals[piece].value }
-  for key, quantity in changes {
-    pieces.get_or_insert(select(key, label_columns), Rows())[key] = quantity
-  }
+  proved require is_input(@plan, id)
+  proved require is_from(id, @revision - 1, previous, @lineage)
+  proved require @is_whole_input(id, pieces)
+  claim @is_layout_of(id, @revision, result) and @follows(old self)
 
   var layout = Layout()
   for label, rows in pieces {
-    invariant is_from(@revision, layout, @lineage) and @follows(old self)
+    invariant is_from(id, @revision, layout, @lineage) and @follows(old self)
+    invariant every other, _ in pieces { _rest.has(other) or layout.has(other) }
 
+    prove every key: Key { rows.get(key) == cell(pieces, label, key) }
     if previous.get(label) is some(same) and @originals[same].value == rows {
       @lineage.carry_over(same, @revision)
       layout[label] = same
@@ -136,16 +247,17 @@ fn Splitter.split_step(
   previous: Layout,
   pieces: Map<Key, Parents>,
 ) -> Layout {
-  proved require is_from(@revision - 1, previous, @lineage)
+  proved require not is_input(@plan, id)
+  proved require is_from(id, @revision - 1, previous, @lineage)
   proved require every _, operands in pieces {
     @lineage.all_belong_to(operands.left + operands.right, @revision)
   }
 
-  claim is_from(@revision, result, @lineage) and @follows(old self)
+  claim is_from(id, @revision, result, @lineage) and @follows(old self)
 
   var layout = Layout()
   for label, operands in pieces {
-    invariant is_from(@revision, layout, @lineage) and @follows(old self)
+    invariant is_from(id, @revision, layout, @lineage) and @follows(old self)
 
     parents = operands.left + operands.right
     if previous.get(label) is some(same) and @lineage.pieces[same].parents == parents {

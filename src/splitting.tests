@@ -36,6 +36,13 @@ test "a revision that repeats a figure shares the whole forecast" {
   expect project.releases.map(release => release.results) == [[8], [8]]
 }
 
+test "a figure that's changed back gets a new piece, since the old one skips a revision" {
+  undo = `6]] } }, { "at_seconds": 1000, "changes": { "sales": [["south", "bath", "chair", 5]] } }`
+  project = split(plan.parse(chairs.replace(`6]] } }`, undo)))
+  expect project.releases.map(release => release.originals.keys()) == [[0, 1, 2, 3], [9], [13]]
+  expect ancestry(project.lineage).last() == "order r3 <- parts[north] r1, parts[south] r3"
+}
+
 test "a new store changes its region's total" {
   project = split(plan.parse(chairs.replace(`"bath", "chair", 6`, `"hove", "chair", 6`)))
   expect ancestry(project.lineage)
