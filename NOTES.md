@@ -20,7 +20,9 @@
 ## Other rules
 - "Time spared" is workers' computing time, and not how much sooner the forecast came. Transfers
   aren't counted. An ancestor that two copies share is credited to the one that's read first, and a
-  piece that gets built after all loses its credit.
+  piece that gets built after all loses its credit, unless its reader has been lost by then.
+- A copy's reader counts as having the pieces that it was spared, whenever it's a member, even after
+  being cut off. So no copy is credited with those again, or with what only they would have needed.
 - A worker that's silent for 30 seconds is written off, and its pieces count as missing even if it's
   only cut off. If it turns up again it rejoins with them, and is given twice as long next time.
 - A crash loses everything in a worker's memory, including the piece in progress. Starting that

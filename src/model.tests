@@ -65,6 +65,38 @@ pub fn make_case(seed: Int) -> Case {
   Case { source, workers, forecasts }
 }
 
+// Returns a plan of one-row tables whose steps share many ancestors. It's revised every 100
+// seconds.
+pub fn make_tangled_plan(seed: Int) -> Text {
+  var rng = random.new(seed)
+  names = List.filled_by(17, id => json.quote("table{id}"))
+  inputs = names[..5].map(name => object([("name", name), ("columns", "[]"), ("rows", "[[1]]")]))
+
+  var steps = List<Text>(), revisions = List<Text>()
+  for id in inputs.size..names.size {
+    steps.push(object([
+      ("name", names[id]),
+      ("seconds", "{1 + rng.below(20)}"),
+      ("op", json.quote("add")),
+      ("left", names[id - 1 - rng.below(3)]),
+      ("right", names[rng.below(id)]),
+    ]))
+  }
+
+  for number in 1..=8 {
+    changes = "\{{names[rng.below(inputs.size)]}: [[{number + 1}]]}"
+    revisions.push(object([("at_seconds", "{100 * number}"), ("changes", changes)]))
+  }
+
+  object([
+    ("workers", "{1 + rng.below(4)}"),
+    ("budget_rows", "{1 + rng.below(8)}"),
+    ("inputs", "[{inputs.join(",")}]"),
+    ("steps", "[{steps.join(",")}]"),
+    ("revisions", "[{revisions.join(",")}]"),
+  ])
+}
+
 // Adds a step that reads the latest table, so that the forecast has a long ancestry.
 fn add_step(edit rng: Rng, edit sheets: List<Sheet>) -> Text {
   left = sheets[sheets.size - 1]

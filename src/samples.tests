@@ -1,6 +1,9 @@
-// Plans that the tests of several modules use.
+// Plans and faults that the tests of several modules use.
+import random
+import ./network { Conditions, Outage }
 import ./plan
 import ./protocol { Census, Inventory, Progress, WorkerId }
+import ./simulation { Faults }
 import ./splitting { Project }
 import ./tables { Rows }
 
@@ -38,4 +41,24 @@ pub const bob = WorkerId { machine: 2, life: 0 }
 pub fn census_of(members: List<Inventory>, copies: [Size] = []) -> Census {
   progress = Frozen.of(Progress { is_durable: inputs_and(copies), unfinished: [order] })
   Census { taken_at: 0s, members, progress }
+}
+
+// Every machine may crash or be cut off, even all at once, but the first always comes back.
+pub fn make_faults(
+  seed: Int,
+  workers: Int,
+  outage_limit: Int = 8,
+  within_seconds: Int = 300,
+) -> Faults {
+  var rng = random.stream(seed, 1), crashes = List<Outage>(), cuts = List<Outage>()
+  for _ in 0..rng.below(outage_limit) {
+    machine = 1 + rng.below(workers)
+    length: u32? = if machine > 1 and rng.chance(0.2) { none } else { u32(rng.below(70)) }
+    outage = Outage { machine, start: u32(rng.below(within_seconds)), length }
+    if rng.chance(0.7) { crashes.push(outage) } else { cuts.push(outage) }
+  }
+
+  loss_percent = [0, 0, 20, 50][rng.below(4)]
+  max_delay_ms = u16([0, 200, 3000, 40_000][rng.below(4)])
+  Faults { crashes, network: Conditions { loss_percent, max_delay_ms, cuts, seed } }
 }

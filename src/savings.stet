@@ -10,14 +10,16 @@ import ./recovery { parents_of, trace_back }
 
 pub data CopyAccount { rows: Size, is_kept: Bool = true, reads: Size = 0, spared_seconds: Int = 0 }
 
-data Credit { to: PieceId, reader: WorkerId }
+// A piece that the reader of a copy would otherwise have built.
+data Work { piece: PieceId, reader: WorkerId }
 
 type Ledger {
   accounts: Map<PieceId, CopyAccount> = Map(),
-  credits: Map<PieceId, Credit> = Map(),  // by the piece whose computing was spared
+  credits: Map<Work, PieceId> = Map(),  // and the copy that spared it
   round: Size = 0,
   members: List<WorkerId> = [],
   is_covered: List<Bool> = [],  // the pieces that a read in this round can't be credited with
+  is_parent: List<Bool> = [],   // of a piece that this round builds
 }
 
 // Returns an account for each piece that was ever saved.
@@ -53,33 +55,36 @@ fn Ledger.begin_round(edit self, lineage: Lineage, round: Size, census: Census) 
     List.filled_by(is_in_memory.size, id => is_in_memory[id] or census.progress.is_durable[id])
   is_built = trace_back(lineage, census.progress.unfinished, is_available)
 
-  // A parent of what's built is built too, or held, or a copy that earns its own credit.
-  is_parent = parents_of(lineage, is_built)
-  @is_covered = List.filled_by(lineage.pieces.size, id => {
-    lineage.is_original(id) or is_in_memory[id] or is_parent[id] or @standing_credit(id) is not none
+  is_available_without_copies = List.filled_by(is_in_memory.size, id => {
+    lineage.is_original(id) or is_in_memory[id] or @standing_credit(id) is not none
   })
+
+  would_be_built = trace_back(lineage, census.progress.unfinished, is_available_without_copies)
+
+  // A parent of what's built is built too, or held, or a copy that earns its own credit.
+  @is_parent = parents_of(lineage, is_built)
+  @is_covered = List.filled_by(is_built.size, id => is_built[id] or not would_be_built[id])
 }
 
-fn Ledger.standing_credit(self, id: PieceId) -> Credit? {
-  credit = try @credits.get(id)
-  if @members.has(credit.reader) { credit } else { none }
+fn Ledger.standing_credit(self, piece: PieceId) -> Work? {
+  reader = try @members.first_where(member => @credits.has(Work { piece, reader: member }))
+  Work { piece, reader }
 }
 
 fn Ledger.credit(edit self, lineage: Lineage, saved: PieceId, reader: WorkerId) {
   @accounts[saved].reads += 1
-  if @standing_credit(saved) is not none { return }
-
-  @is_covered[saved] = false
-  for id, is_spared in trace_back(lineage, [saved], @is_covered) {
+  ends_trace =
+    List.filled_by(@is_covered.size, id => @is_covered[id] or (@is_parent[id] and id != saved))
+  for id, is_spared in trace_back(lineage, [saved], ends_trace) {
     if not is_spared { continue }
     @is_covered[id] = true
-    @credits[id] = Credit { to: saved, reader }
+    @credits[Work { piece: id, reader }] = saved
     @accounts[saved].spared_seconds += lineage.pieces[id].seconds
   }
 }
 
 fn Ledger.take_back(edit self, lineage: Lineage, id: PieceId) {
-  credit = @standing_credit(id) else return
-  @accounts[credit.to].spared_seconds -= lineage.pieces[id].seconds
-  @credits.swap_remove(id)
+  work = @standing_credit(id) else return
+  @accounts[@credits[work]].spared_seconds -= lineage.pieces[id].seconds
+  @credits.swap_remove(work)
 }

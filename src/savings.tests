@@ -2,7 +2,10 @@ import random
 import ./model
 import ./network { Outage }
 import ./plan { Plan }
-import ./samples { chairs, north_parts, north_total, south_total }
+import ./journal { Event }
+import ./protocol { Inventory, Progress }
+import ./samples { ann, bob, chairs, make_faults, north_parts, north_total, south_total }
+import ./savings_model
 import ./simulation { Faults }
 import ./splitting
 
@@ -41,6 +44,81 @@ test "a copy earns credit for each crash that it makes up for" {
     == CopyAccount { rows: 1, reads: 2, spared_seconds: 200 }
 }
 
+// A chain of steps, whose last two are done again when the stock is corrected.
+const restocking = `
+  { "workers": 2, "budget_rows": 2,
+    "inputs": [
+      { "name": "sales", "columns": [], "rows": [[9]] },
+      { "name": "stock", "columns": [], "rows": [[1]] }],
+    "steps": [
+      { "name": "trend", "seconds": 100, "op": "scale", "of": "sales" },
+      { "name": "demand", "seconds": 10, "op": "scale", "of": "trend" },
+      { "name": "shortage", "seconds": 1, "op": "subtract", "left": "demand", "right": "stock" },
+      { "name": "order", "seconds": 5, "op": "scale", "of": "shortage" }],
+    "revisions": [{ "at_seconds": 1000, "changes": { "stock": [[2]] } }] }
+  `
+
+const trend = 2
+const demand = 3
+const first_shortage = 4
+const first_order = 5
+const second_shortage = 7
+const second_order = 8
+
+// A journal of that plan, written by hand.
+data Story { lineage: Lineage, copies: List<PieceId>, events: List<Event>, round: Size = 0 }
+
+fn Story.new(copies: List<PieceId>) -> Story {
+  lineage = splitting.split(plan.parse(restocking)).lineage
+  Story { lineage, copies, events: copies.map(id => Event.saved(id, 1)) }
+}
+
+fn Story.begin_round(edit self, wanted: PieceId, members: List<Inventory>) {
+  is_durable =
+    List.filled_by(@lineage.pieces.size, id => @lineage.is_original(id) or @copies.has(id))
+  progress = Frozen.of(Progress { is_durable, unfinished: [wanted] })
+  @round += 1
+  @events.push(:round_began(@round, Frozen.of(Census { taken_at: 0s, members, progress })))
+}
+
+fn Story.read(edit self, reader: WorkerId, id: PieceId) {
+  @events.push(:read_back(reader, id, @round))
+}
+
+fn Story.spared(self) -> List<Int> {
+  journal = @events.map(event => Entry { at: 0s, event })
+  accounts(@lineage, journal).values().map(account => account.spared_seconds)
+}
+
+test "a reader that was only cut off still has the work that it was spared" {
+  var story = Story([first_shortage, second_shortage])
+  for reader in [ann, bob] {
+    story.begin_round(first_order, [Inventory { worker: reader, held: [] }])
+    story.read(reader, first_shortage)
+  }
+
+  story.begin_round(second_order, [Inventory { worker: ann, held: [first_shortage] }])
+  story.read(ann, second_shortage)
+  expect story.spared() == [222, 1]
+}
+
+test "a copy earns nothing if it's only read to rebuild what another copy had spared" {
+  var story = Story([trend, first_shortage])
+  story.begin_round(first_order, [
+    Inventory { worker: ann, held: [] },
+    Inventory { worker: bob, held: [trend] },
+  ])
+  story.read(ann, first_shortage)
+  expect story.spared() == [0, 11]
+
+  // With no copies, Ann would have built the demand before Bob was lost, and wouldn't need the
+  // trend.
+  story.begin_round(second_order, [Inventory { worker: ann, held: [first_shortage] }])
+  story.read(ann, trend)
+  story.events.push(:built(ann, demand))
+  expect story.spared() == [0, 1]
+}
+
 // Copies change what a crash interrupts, unless it comes while the workers are idle. Then the two
 // runs can be compared to the second.
 test "the time spared is the extra computing that a run with no copies does" {
@@ -64,4 +142,48 @@ test "the time spared is the extra computing that a run with no copies does" {
   }
 
   expect cases_with_savings >= 40
+}
+
+// Compares each account with the model's, and returns whether the copies spared anything.
+fn check_against_model(sample: Plan, faults: Faults) -> Bool {
+  project = splitting.split(sample)
+  journal = simulation.run(sample, project, faults).journal
+  spared = savings_model.spared_work(project.lineage, journal)
+  found = accounts(project.lineage, journal)
+  expect spared.all(work => found.has(work.saved))
+  for id, account in found {
+    pieces = spared.filter(work => work.saved == id).map(work => project.lineage.pieces[work.piece])
+    expect account.spared_seconds == pieces.sum(piece => Int(piece.seconds))
+  }
+
+  found.any((_, account) => account.spared_seconds > 0)
+}
+
+fn check_tangled_plan(seed: Int) -> Bool {
+  sample = plan.parse(model.make_tangled_plan(seed))
+  check_against_model(
+    sample,
+    make_faults(seed, sample.workers, outage_limit: 24, within_seconds: 900),
+  )
+}
+
+test "under crashes, cuts and losses at any time, each copy gets the model's credit" {
+  set_time_limit(120s)
+  var cases_with_savings = 0
+  for seed in 0..400 {
+    case = model.make_case(seed)
+    if check_against_model(plan.parse(case.source), make_faults(seed, case.workers)) {
+      cases_with_savings += 1
+    }
+
+    if check_tangled_plan(seed) { cases_with_savings += 1 }
+  }
+
+  expect cases_with_savings >= 300
+}
+
+test "the same, for any seed" (seed: Int) { _ = check_tangled_plan(seed) }
+
+test "the same, for runs that were once credited too much" {
+  expect check_tangled_plan(each(3459, 6284, 6389, 8602, 8724, 9557))
 }

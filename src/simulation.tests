@@ -1,8 +1,7 @@
-import random
 import ./lineage { PieceId }
 import ./model
 import ./plan
-import ./samples { chairs }
+import ./samples { chairs, make_faults }
 import ./splitting
 import ./worker { TooLarge }
 
@@ -79,21 +78,6 @@ test "the run ends when every worker is gone for good, with the forecasts that w
 test "a figure that's too large names its piece" {
   source = chairs.replace(`"chair", 5`, `"chair", 9000000000000000000`)
   expect run_chairs(Faults {}, source: source) fails TooLarge { piece: "parts[south] r1" }
-}
-
-// Every machine may crash or be cut off, even all at once, but the first always comes back.
-fn make_faults(seed: Int, workers: Int) -> Faults {
-  var rng = random.stream(seed, 1), crashes = List<Outage>(), cuts = List<Outage>()
-  for _ in 0..rng.below(8) {
-    machine = 1 + rng.below(workers)
-    length: u32? = if machine > 1 and rng.chance(0.2) { none } else { u32(rng.below(70)) }
-    outage = Outage { machine, start: u32(rng.below(300)), length }
-    if rng.chance(0.7) { crashes.push(outage) } else { cuts.push(outage) }
-  }
-
-  loss_percent = [0, 0, 20, 50][rng.below(4)]
-  max_delay_ms = u16([0, 200, 3000, 40_000][rng.below(4)])
-  Faults { crashes, network: Conditions { loss_percent, max_delay_ms, cuts, seed } }
 }
 
 // Looks inside the vault and at every live member of the round, and not at what they've reported.
