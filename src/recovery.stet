@@ -12,6 +12,24 @@ pub spec fn must_build(lineage: Lineage, wanted: [PieceId], is_available: [Bool]
   }
 }
 
+// Whatever has to be built still has to be if fewer pieces are available.
+pub proof fn losses_only_add_work(
+  lineage: Lineage,
+  wanted: [PieceId],
+  fewer: [Bool],
+  more: [Bool],
+  from: Size,
+) {
+  require fewer.size == more.size, every id in 0..fewer.size { more[id] or not fewer[id] }
+  claim every id in from..lineage.pieces.size {
+    if must_build(lineage, wanted, more, id) { must_build(lineage, wanted, fewer, id) }
+  }
+
+  decreases lineage.pieces.size - from
+
+  if from < lineage.pieces.size { losses_only_add_work(lineage, wanted, fewer, more, from + 1) }
+}
+
 // Returns the pieces that have to be computed to have all the wanted ones.
 pub fn trace_back(lineage: Lineage, wanted: [PieceId], is_available: [Bool]) -> List<Bool> {
   require is_available.size == lineage.pieces.size

@@ -3,7 +3,7 @@ import ./model
 import ./network { Outage }
 import ./plan { Plan }
 import ./journal { Event }
-import ./protocol { Inventory, Progress }
+import ./protocol { Progress }
 import ./samples { ann, bob, chairs, make_faults, north_parts, north_total, south_total }
 import ./savings_model
 import ./simulation { Faults }
