@@ -1,5 +1,7 @@
 // Plans and faults that the tests of several modules use.
 import random
+import ./journal { Entry }
+import ./lineage { Lineage }
 import ./network { Conditions, Outage }
 import ./plan
 import ./protocol { Census, Inventory, Progress, WorkerId }
@@ -61,4 +63,13 @@ pub fn make_faults(
   loss_percent = [0, 0, 20, 50][rng.below(4)]
   max_delay_ms = u16([0, 200, 3000, 40_000][rng.below(4)])
   Faults { crashes, network: Conditions { loss_percent, max_delay_ms, cuts, seed } }
+}
+
+// Returns the time that a run spent on the pieces that it finished.
+pub fn computed_seconds(lineage: Lineage, journal: [Entry]) -> Int {
+  journal.sum(entry => if entry.event is :built(_, id) {
+    Int(lineage.pieces[id].seconds)
+  } else {
+    0
+  })
 }

@@ -14,11 +14,10 @@ data Totals { accounts: Map<PieceId, CopyAccount>, computed_seconds: Int }
 fn totals(sample: Plan, crashes: List<Outage>) -> Totals {
   project = splitting.split(sample)
   journal = simulation.run(sample, project, Faults { crashes }).journal
-  computed_seconds = journal.sum(entry => {
-    if entry.event is :built(_, id) { Int(project.lineage.pieces[id].seconds) } else { 0 }
-  })
-
-  Totals { accounts: accounts(project.lineage, journal), computed_seconds }
+  Totals {
+    accounts: accounts(project.lineage, journal),
+    computed_seconds: samples.computed_seconds(project.lineage, journal),
+  }
 }
 
 fn roomy_chairs() -> Plan { Plan { ..plan.parse(chairs), budget_rows: 99 } }
