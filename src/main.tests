@@ -39,6 +39,30 @@ test "the report has each forecast, what each copy spared and what was recompute
   })
 }
 
+test "the totals add up every copy and every recomputed piece" with scenarios {
+  expected = """
+    piece               rows  now   reads   spared
+    regional[south] r1     1  kept      1  0:01:40
+    regional[north] r1     1  kept      1  0:01:40
+    parts[south] r1        2  kept      0  0:00:00
+    parts[north] r1        2  kept      1  0:01:50
+    regional[south] r2     1  kept      0  0:00:00
+    parts[south] r2        2  kept      0  0:00:00
+    total                  9  kept         0:05:10
+
+    Recomputed after 4 crashes and 0 lost transfers
+    piece            worker  started     cost
+    parts[south] r1       2  0:01:46  0:00:10
+    parts[north] r1       1  0:01:46  0:00:10
+    total                             0:00:20
+    """
+
+  with_plan(chairs, () => {
+    crashes = "--crash 1@105+1 --crash 2@105+1 --crash 1@500+1 --crash 2@500+1"
+    expect run_command("plan --budget 9 {crashes}").stdout.contains(expected)
+  })
+}
+
 test "the timeline shows a crash being noticed and traced back to a copy" with scenarios {
   recovery = """
     0:01:45  worker 2 crashes

@@ -84,10 +84,11 @@ fn Story.read(edit self, reader: WorkerId, id: PieceId) {
   @events.push(:read_back(reader, id, @round))
 }
 
-fn Story.spared(self) -> List<Int> {
-  journal = @events.map(event => Entry { at: 0s, event })
-  accounts(@lineage, journal).values().map(account => account.spared_seconds)
+fn Story.accounts(self) -> Map<PieceId, CopyAccount> {
+  accounts(@lineage, @events.map(event => Entry { at: 0s, event }))
 }
+
+fn Story.spared(self) -> List<Int> { @accounts().values().map(account => account.spared_seconds) }
 
 test "a reader that was only cut off still has the work that it was spared" {
   var story = Story([first_shortage, second_shortage])
@@ -116,6 +117,31 @@ test "a copy earns nothing if it's only read to rebuild what another copy had sp
   story.read(ann, trend)
   story.events.push(:built(ann, demand))
   expect story.spared() == [0, 1]
+}
+
+test "a copy that two workers read spares its work once" {
+  var story = Story([demand])
+  story.begin_round(first_order, [ann, bob].map(worker => Inventory { worker, held: [] }))
+  for reader in [ann, bob] { story.read(reader, demand) }
+  expect story.accounts()[demand] == CopyAccount { rows: 1, reads: 2, spared_seconds: 110 }
+}
+
+test "a copy that's evicted and saved again is kept, and still has its credit" {
+  var story = Story([demand])
+  story.begin_round(first_order, [Inventory { worker: ann, held: [] }])
+  story.read(ann, demand)
+  story.events += [:evicted(demand), :saved(demand, 1)]
+  expect story.accounts()[demand] == CopyAccount { rows: 1, reads: 1, spared_seconds: 110 }
+}
+
+test "a read doesn't count if the next round has begun without its reader" {
+  var story = Story([demand])
+  for worker in [ann, bob] {
+    story.begin_round(first_order, [Inventory { worker, held: [] }])
+  }
+
+  story.events.push(:read_back(ann, demand, 1))
+  expect story.accounts()[demand] == CopyAccount { rows: 1 }
 }
 
 // Copies change what a crash interrupts, unless it comes while the workers are idle. Then the two
