@@ -61,6 +61,12 @@ test "a silent worker is written off, and gets twice as long if it turns up" {
   expect coordinator.members() == []
 }
 
+test "a lease counts from when the heartbeat was sent" {
+  var coordinator = working_coordinator()
+  outbox = coordinator.hear(20s, ann, 1, :heartbeat(Heartbeat { sent_at: 5s, inventory: none }))
+  expect outbox.envelopes[0].message is :lease(lease) and lease.until == 35s
+}
+
 test "a restarted machine replaces its earlier life, which is then ignored" {
   var coordinator = new_coordinator()
   reborn = WorkerId { ..bob, life: 1 }

@@ -64,3 +64,10 @@ test "no more is evicted than the copy needs" {
   expect least_valuable(vault, [true, true], 3) == [1]
   expect least_valuable(vault, [true, true], 4) == [0, 1]
 }
+
+test "the copy that stands for the least work per row goes first" {
+  var vault = Vault.new(4)
+  vault.save(0, SavedCopy { rows: rows_of_size(1), rebuild_seconds: 40 })
+  vault.save(1, SavedCopy { rows: rows_of_size(3), rebuild_seconds: 90 })
+  expect least_valuable(vault, [true, true], 1) == [1]
+}

@@ -77,6 +77,22 @@ test "the run ends when every worker is gone for good, with the forecasts that w
   expect outcome.forecasts == [order_for(12), none]
 }
 
+test "the run waits for a machine that comes back, even if it's to be lost for good later" {
+  crashes: List<Outage> = [
+    Outage { machine: 1, start: 10 },
+    Outage { machine: 2, start: 10, length: 1500 },
+    Outage { machine: 2, start: 5000 },
+  ]
+  expect run_chairs(Faults { crashes }).forecasts == [order_for(12), order_for(13)]
+}
+
+test "a result that's on its way when the last worker is lost still arrives" {
+  slow = chairs.replace(`"workers": 2,`, `"workers": 1, "transfer_ms_per_row": 1000,`)
+  in_transit = u32(run_chairs(Faults {}, source: slow).ended_at.seconds() - 1)
+  outcome = run_chairs(Faults { crashes: [Outage { machine: 1, start: in_transit }] }, source: slow)
+  expect outcome.forecasts == [order_for(12), order_for(13)]
+}
+
 test "a figure that's too large names its piece" {
   source = chairs.replace(`"chair", 5`, `"chair", 9000000000000000000`)
   expect run_chairs(Faults {}, source: source) fails TooLarge { piece: "parts[south] r1" }
