@@ -6,6 +6,9 @@
 - Do original inputs count against the storage budget? Here they don't, since they can never be
   dropped. The budget is for copies of intermediate pieces.
 - Can durable storage disappear too? Here it can't. The coordinator, which keeps it, never crashes.
+- Has a copy spared its whole cost if the rebuilding would have been cut short, by a second crash or
+  by a worker that comes back with the piece? Here it has, as soon as it's read. So after several
+  faults, the time spared can be more than the extra computing of a run with `--budget 0`.
 
 ## Rules that must always hold
 1. My forecast has the same figures whatever crashed or got lost on the way.
@@ -23,6 +26,8 @@
   piece that gets built after all loses its credit, unless its reader has been lost by then.
 - A copy's reader counts as having the pieces that it was spared, whenever it's a member, even after
   being cut off. So no copy is credited with those again, or with what only they would have needed.
+- A read isn't counted or credited if a later round has already begun without its reader, though
+  the timeline lists it.
 - A worker that's silent for 30 seconds is written off, and its pieces count as missing even if it's
   only cut off. If it turns up again it rejoins with them, and is given twice as long next time.
 - A crash loses everything in a worker's memory, including the piece in progress. Starting that

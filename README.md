@@ -66,21 +66,36 @@ takes it only if the exchange shortens recovery from the loss of every worker
 A plan with 2,000 stores (4,000 pieces) runs in about a second, and one with 25,000 in 50 seconds.
 
 ## How sure it is
-**Proved**
-- The vault's copies never have more rows than its budget, and it never drops or changes an original
-  input.
-- Given which pieces are available, the backward trace picks exactly the missing pieces that the
-  wanted results need. That the workers give it the true picture, and follow it, is only tested.
+**Proved,** for calls that return. That the program never panics is only tested.
+- **Budget.** The vault's copies never have more rows than its budget, and it never drops or changes
+  an original input. It's never asked to save a copy that doesn't fit, or to evict one that it lacks.
+- **Eviction.** The copies that give way to a new one are all in the vault, and none is named twice.
+  They free enough rows, and wouldn't if any one of them stayed. A copy that fits already is never
+  declined. Whether an exchange is worth making, and which copies go first, is only tested.
+- **Recovery.** Given a round's census, each missing piece that an unfinished result needs is in
+  exactly one worker's orders, once, and no other piece is in any. That the census is true, that the
+  orders say where to get each parent, and that the workers follow them, is only tested.
+- **Revisions.** As the tables are cut, a forecast's pieces and all of their ancestors belong to its
+  revision, and a piece of an input has exactly its rows as of each revision that it belongs to.
+  Reading the plan, giving a piece all the parents that it needs, and computing and delivering its
+  rows are only tested.
+- **Time spared.** A copy's time is the sum of the pieces that it's credited with. It's never
+  negative, and is 0 if the copy wasn't read. A piece is credited only if its round's census shows
+  that it needn't be built, and would have to be with no copies. It's credited at most once in a
+  round, and again only in a round that has none of the workers who still hold a credit for it.
+  That a copy gets any credit, which copy gets it, taking it back and printing it are only tested.
 
 **Checked on every run**
-- Each piece's parents belong to every revision that it does, and a forecast's pieces belong to its
-  revision.
 - Each finished forecast equals the one from an undisturbed run.
+- A worker whose read is credited is a member of that round.
 
 **Only tested,** on hundreds of generated plans
 - Under crashes, cuts, losses and delays, the run finishes if one worker comes back, and each
   revision's figures match a separate whole-table model.
 - Whenever a worker starts a piece, an unfinished result needs it, and neither the vault nor any
   worker in the round has it.
-- The time spared equals the extra computing of a run with no copies, when all the machines crash
-  together between revisions. Other crashes have only a few examples.
+- The total time spared equals the extra computing of a real run with no copies, in two cases. In one,
+  all the machines crash together between revisions. In the other, some crash or are cut off for good
+  at one moment in mid-work, and messages may be lost from then on, but no survivor is written off.
+- Under any other faults the two runs part ways, so each copy's time is compared with a plain model
+  of the rules in [NOTES.md](NOTES.md).
