@@ -1,7 +1,7 @@
 import random
 import ./lineage { PieceId }
 import ./model
-import ./plan
+import ./plan { Revision }
 import ./samples { chairs, computed_seconds, make_faults }
 import ./savings
 import ./splitting
@@ -91,6 +91,25 @@ test "a result that's on its way when the last worker is lost still arrives" {
   in_transit = u32(run_chairs(Faults {}, source: slow).ended_at.seconds() - 1)
   outcome = run_chairs(Faults { crashes: [Outage { machine: 1, start: in_transit }] }, source: slow)
   expect outcome.forecasts == [order_for(12), order_for(13)]
+}
+
+// Returns when the last piece of the first revision's forecast was delivered.
+fn first_forecast_at(sample: Plan, faults: Faults) -> Duration {
+  project = splitting.split(sample)
+  results = project.releases[0].results
+  journal = run(sample, project, faults).journal
+  journal.last_where(entry => entry.event is :delivered(id) and results.has(id))?.at else 0s
+}
+
+test "a forecast doesn't wait for corrections to stop, when they come faster than a transfer" {
+  var sample = Plan { ..plan.parse(chairs), time_per_row: 90s }
+  correction = sample.revisions.pop() else panic("the sample has one")
+  uncorrected = first_forecast_at(sample, Faults {})
+  for minute in 1..=120 {
+    sample.revisions.push(Revision { ..correction, at: 1m * minute })
+  }
+
+  expect first_forecast_at(sample, Faults {}) < uncorrected * 2
 }
 
 test "a figure that's too large names its piece" {
