@@ -199,6 +199,44 @@ test "on a sound network, only a worker that has crashed is written off" (seed: 
   }
 }
 
+// The time that the first forecast takes if nothing is done in parallel, and each transfer waits
+// for two heartbeats.
+fn one_at_a_time(sample: Plan) -> Duration {
+  project = splitting.split(sample)
+  var held = copy project.releases[0].originals, total = 0s
+  for id, piece in project.lineage.pieces {
+    if piece.first_revision > 0 or held.has(id) { continue }
+    held[id] = Frozen.of(project.lineage.compute(id, held))
+    total += Duration.from_seconds(piece.seconds)
+    for sent in piece.parents + [id] {
+      total += sample.time_per_row * held[sent].value.size + heartbeat_interval * 2
+    }
+  }
+
+  total
+}
+
+test "however often new rounds begin, a forecast is no later than if its work were done in turn" {
+  set_time_limit(120s)
+  var late_seeds = List<Int>()
+  for seed in 0..300 {
+    var sample = plan.parse(model.make_case(seed).source), rng = random.stream(seed, 2)
+    sample.time_per_row = 1s * rng.below(40)
+    sample.revisions.truncate(1)
+    limit = one_at_a_time(sample)
+
+    // These change nothing, but each one starts a round.
+    gap = 6 + rng.below(60)
+    for number in 1..=limit.seconds() / gap + 1 {
+      sample.revisions.push(Revision { at: 1s * gap * number, changes: Map() })
+    }
+
+    if first_forecast_at(sample, Faults {}) > limit { late_seeds.push(seed) }
+  }
+
+  expect late_seeds == []
+}
+
 // At one moment, some machines crash, some are cut off for good, and messages begin to get lost.
 data Disaster { start: u32, crashes: List<Outage>, network: Conditions }
 
