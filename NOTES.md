@@ -34,6 +34,8 @@
   piece again is reported as recomputing it.
 - A lost transfer is asked for again, and isn't recomputed while its sender has it. Each lost
   attempt is counted in the report.
+- A transfer carries on through a revision or a change of members, if its receiver still needs the
+  piece from that sender.
 - Workers have unlimited memory, and compute one piece at a time.
 - The pieces of a forecast are delivered, and take none of the budget. An empty piece takes one row.
 - A step that the forecast doesn't depend on is never computed.

@@ -74,18 +74,17 @@ pub fn Coordinator.receive(edit self, now: Duration, envelope: Envelope) {
   :worker(worker) = envelope.from else panic("only workers write to the coordinator")
   if worker.life < @roster[worker.machine].worker.life { return }
   if @note_alive(now, worker) { return @call_round() }
-  if envelope.round != @round {
-    if envelope.message is :heartbeat(_) { @send(worker, :roll_call) }
-    return
-  }
 
+  is_current = envelope.round == @round
   match envelope.message {
-    :heartbeat(heartbeat) => @answer_heartbeat(now, worker, heartbeat)
-    :fetch(ids) => @serve(worker, ids)
-    :piece(id, rows) => @accept_result(id, rows)
+    :heartbeat(heartbeat) if is_current => @answer_heartbeat(now, worker, heartbeat)
+    :heartbeat(_) => @send(worker, :roll_call)
+    :fetch(ids) => if is_current { @serve(worker, ids) }
 
-    // During a roll call, some member may still follow orders that count the piece as missing. The
-    // worker repeats its offer later.
+    // Whichever round a piece was sent in, a member has it, so the census doesn't count it as
+    // missing. During a roll call, some member may still follow orders that do, so the piece has to
+    // be sent again later.
+    :piece(id, rows) => if @census is not none { @accept_result(id, rows) }
     :offer(id, offered) => if @census is not none {
       if not @vault.copies.has(id) { @consider_offer(id, offered) }
       @send(worker, :offer_settled(id))

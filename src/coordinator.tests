@@ -75,18 +75,23 @@ test "a restarted machine replaces its earlier life, which is then ignored" {
   expect coordinator.members() == [ann, reborn]
 }
 
-test "a result or an offer from an earlier round is ignored" {
+test "a member's result or offer is taken even if it outlasts its round" {
   var coordinator = working_coordinator()
   result = Message.piece(order, rows_of_size(2))
-  expect coordinator.hear(1s, ann, 0, result) == Outbox {}
-  expect coordinator.hear(1s, ann, 0, offer(north_total)) == Outbox {}
-  expect coordinator.hear(2s, ann, 1, result).events == [:delivered(order)]
+  expect coordinator.hear(1s, ann, 0, offer(north_total)).events == [:saved(north_total, 1)]
+  expect coordinator.hear(2s, ann, 0, result).events == [:delivered(order)]
   expect coordinator.hear(3s, ann, 1, result).events == []
 }
 
-test "an offer is left unanswered during a roll call" {
+test "a result or an offer is left unanswered during a roll call" {
   var coordinator = new_coordinator()
-  expect coordinator.hear(1s, ann, 1, offer(north_total)) == Outbox {}
+  message = each(offer(north_total), Message.piece(order, rows_of_size(2)))
+  expect coordinator.hear(1s, ann, each(0, 1), message) == Outbox {}
+}
+
+test "a request from an earlier round is ignored" {
+  var coordinator = working_coordinator()
+  expect coordinator.hear(1s, ann, 0, :fetch([north_total])) == Outbox {}
 }
 
 test "asking for an evicted copy starts a new round" {

@@ -4,7 +4,8 @@
 // or a revision arrives. Every member stops taking on work and reports what it holds, and the
 // coordinator sends all of them the same census. From that, each traces backward to the same
 // missing pieces, and takes its share. Messages from other rounds are ignored, so that a piece
-// which was counted as missing can't turn up late.
+// which was counted as missing can't turn up late. But a transfer may take longer than a round, so
+// a piece is still taken if the census shows that its sender has it.
 import ./lineage { PieceId }
 import ./tables { Rows }
 import ./vault { SavedCopy }

@@ -188,6 +188,15 @@ test "the same, for the first 500 seeds" {
   for seed in 0..500 { check_case(seed) }
 }
 
+test "no work is wasted when transfers outlast their rounds" {
+  set_time_limit(120s)
+  for seed in 0..300 {
+    sample = Plan { ..plan.parse(model.make_tangled_plan(seed)), time_per_row: 1s * (seed % 60) }
+    faults = make_faults(seed, sample.workers, outage_limit: 24, within_seconds: 900)
+    expect audited_run(sample, faults).is_complete()
+  }
+}
+
 test "on a sound network, only a worker that has crashed is written off" (seed: Int) {
   case = model.make_case(seed)
   faults = Faults { crashes: make_faults(seed, case.workers).crashes }

@@ -43,7 +43,7 @@ pub fn Worker.receive(edit self, now: Duration, envelope: Envelope) {
     @orders = none
   }
 
-  if envelope.round != @round { return }
+  if envelope.round != @round and not @is_still_awaited(envelope) { return }
   match envelope.message {
     :roll_call => @send_heartbeat(now)
     :census(census) => if @orders is none {
@@ -64,6 +64,14 @@ pub fn Worker.receive(edit self, now: Duration, envelope: Envelope) {
   }
 
   @start_next_job(now)
+}
+
+// A transfer may outlast its round. If the orders still name its sender as the source, this round
+// doesn't count the piece as missing.
+fn Worker.is_still_awaited(self, envelope: Envelope) -> Bool {
+  envelope.message is :piece(id, _)
+    and @orders is some(orders)
+    and orders.to_fetch.get(id) == envelope.from
 }
 
 // Runs when the job's time is up.

@@ -1,6 +1,7 @@
 import ./protocol { Lease }
 import ./samples {
-  ann, bath_sales, census_of, chairs_project, north_parts, recipe, south_parts, south_total,
+  ann, bath_sales, bob, census_of, chairs_project, north_parts, recipe, rows_of_size, south_parts,
+  south_total,
 }
 
 fn Worker.hear(edit self, now: Duration, message: Message, round: Size = 1) -> Outbox {
@@ -73,4 +74,13 @@ test "a roll call cancels the orders, but the job goes on and is reported" {
   _ = worker.hear(99s, :lease(Lease { until: 200s, progress: worker.progress }), round: 2)
   worker.finish_job(101s)
   expect not worker.take_outbox().events.has(:started(ann, south_parts))
+}
+
+test "a piece from an earlier round is taken only if the orders still expect it from its sender" {
+  var worker = briefed_worker()
+  _ = worker.hear(1s, original(recipe), round: 0)
+  _ = worker.hear(1s, :piece(south_total, rows_of_size(1)), round: 0)
+  stale = Envelope { from: :worker(bob), to: :worker(ann), round: 0, message: original(bath_sales) }
+  worker.receive(1s, stale)
+  expect worker.held.keys() == [recipe]
 }
