@@ -112,6 +112,13 @@ test "a forecast doesn't wait for corrections to stop, when they come faster tha
   expect first_forecast_at(sample, Faults {}) < uncorrected * 2
 }
 
+test "a machine that keeps crashing doesn't hold up the one that stays up" {
+  machine = each(1, 2)
+  crashes = List.filled_by(60, at => Outage { machine, start: u32(60 * (at + 1)), length: 1 })
+  alone = first_forecast_at(Plan { ..plan.parse(chairs), workers: 1 }, Faults {})
+  expect first_forecast_at(plan.parse(chairs), Faults { crashes }) < alone * 2
+}
+
 test "a figure that's too large names its piece" {
   source = chairs.replace(`"chair", 5`, `"chair", 9000000000000000000`)
   expect run_chairs(Faults {}, source: source) fails TooLarge { piece: "parts[south] r1" }
