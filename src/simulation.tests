@@ -253,6 +253,33 @@ test "however often new rounds begin, a forecast is no later than if its work we
   expect late_seeds == []
 }
 
+test "while one machine stays up, the forecast comes though all the others keep crashing" {
+  set_time_limit(120s)
+  var late_seeds = List<Int>()
+  for seed in 0..300 {
+    var sample = plan.parse(model.make_case(seed).source), rng = random.stream(seed, 2)
+    sample.workers += 1
+    sample.revisions.truncate(1)
+
+    // The sound machine may have to wait for a crash before it's given each piece.
+    gap = 6 + rng.below(30)
+    limit = one_at_a_time(sample) + 1s * gap * splitting.split(sample).lineage.pieces.size
+
+    sound = 1 + rng.below(sample.workers)
+    var crashes = List<Outage>()
+    for machine in 1..=sample.workers {
+      if machine == sound { continue }
+      for start in rng.below(gap)..limit.seconds() + gap by gap {
+        crashes.push(Outage { machine, start: u32(start), length: 1 })
+      }
+    }
+
+    if first_forecast_at(sample, Faults { crashes }) > limit { late_seeds.push(seed) }
+  }
+
+  expect late_seeds == []
+}
+
 // At one moment, some machines crash, some are cut off for good, and messages begin to get lost.
 data Disaster { start: u32, crashes: List<Outage>, network: Conditions }
 
