@@ -158,7 +158,8 @@ fn place_survivors(lineage: Lineage, census: Census) -> List<Placement?> {
 }
 
 // Gives each missing piece to the member that could start it first. A tie goes to the one that has
-// most of its parents, which saves transfers.
+// most of its parents, which saves transfers, and then to the one that has crashed least. So a
+// machine that keeps crashing can't keep a piece from one that's sound and idle.
 fn place_missing(
   edit placements: List<Placement?>,
   lineage: Lineage,
@@ -184,8 +185,10 @@ fn place_missing(
       parents_held[place.member] += 1
     }
 
-    ranks =
-      List.filled_by(free_at.size, at => (max(free_at[at], parents_ready_at), -parents_held[at]))
+    ranks = List.filled_by(free_at.size, at => {
+      (max(free_at[at], parents_ready_at), -parents_held[at], census.members[at].worker.life)
+    })
+
     member = ranks.find_min_by(rank => rank) else panic("a census has at least one member")
     free_at[member] = ranks[member].0 + Duration.from_seconds(piece.seconds)
     placements[id] = Placement { member, ready_at: free_at[member] }
