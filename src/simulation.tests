@@ -119,6 +119,15 @@ test "a machine that keeps crashing doesn't hold up the one that stays up" {
   expect first_forecast_at(plan.parse(chairs), Faults { crashes }) < alone * 2
 }
 
+fn lost_transfers(outcome: Outcome) -> Int {
+  outcome.journal.count(entry => entry.event is :transfer_lost(_, _))
+}
+
+test "a worker that's cut off for good doesn't lose the same transfer for the rest of the run" {
+  network = Conditions { cuts: [Outage { machine: 2, start: 50 }] }
+  expect lost_transfers(run_chairs(Faults { network })) == 1
+}
+
 test "a figure that's too large names its piece" {
   source = chairs.replace(`"chair", 5`, `"chair", 9000000000000000000`)
   expect run_chairs(Faults {}, source: source) fails TooLarge { piece: "parts[south] r1" }
