@@ -289,6 +289,20 @@ test "while one machine stays up, the forecast comes though all the others keep 
   expect late_seeds == []
 }
 
+test "once the forecasts are delivered and the outages have passed, nothing more happens" {
+  var restless_seeds = List<Int>()
+  for seed in 0..300 {
+    var sample = plan.parse(model.make_tangled_plan(seed))
+    sample.revisions.push(Revision { at: 1h, changes: Map() })
+    outages = make_faults(seed, sample.workers, outage_limit: 24, within_seconds: 900)
+    faults = Faults { ..outages, network: Conditions { cuts: outages.network.cuts, seed } }
+    journal = run(sample, splitting.split(sample), faults).journal
+    if journal.any(entry => 45m < entry.at < 1h) { restless_seeds.push(seed) }
+  }
+
+  expect restless_seeds == []
+}
+
 // At one moment, some machines crash, some are cut off for good, and messages begin to get lost.
 data Disaster { start: u32, crashes: List<Outage>, network: Conditions }
 
