@@ -33,7 +33,8 @@
 - A crash loses everything in a worker's memory, including the piece in progress. Starting that
   piece again is reported as recomputing it.
 - A lost transfer is asked for again, and isn't recomputed while its sender has it. Each lost
-  attempt is counted in the report.
+  attempt is counted in the report. A worker that's out of touch for long enough to be written off
+  stops offering copies until it's back.
 - A transfer carries on through a revision or a change of members, if its receiver still needs the
   piece from that sender.
 - A piece goes to the worker that could start it first, then to the one with most of its parents,

@@ -34,6 +34,9 @@ pub fn Worker.take_outbox(edit self) -> Outbox { replace(edit @outbox, Outbox {}
 pub fn Worker.tick(edit self, now: Duration) {
   @send_heartbeat(now)
   if @job is none { @fetch_parents() }
+
+  // With no lease, it may be cut off for good, so its offers wait until it's back in touch.
+  if now >= @lease_until { return }
   for id, saved in copy @open_offers { @send(:coordinator, :offer(id, saved)) }
 }
 

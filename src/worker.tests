@@ -35,17 +35,20 @@ test "a lost input is asked for again, and work starts when it arrives" {
   expect outbox.events == [:started(ann, south_total)] and outbox.alarm == 106s
 }
 
-test "a costly piece is offered until the vault answers" {
+test "a costly piece is offered until the vault answers, but not while out of touch" {
   var worker = briefed_worker()
   _ = worker.hear(1s, original(bath_sales))
   worker.finish_job(101s)
   offer =
     Message.offer(south_total, SavedCopy { rows: worker.held[south_total], rebuild_seconds: 100 })
   expect worker.take_outbox().envelopes.map(envelope => envelope.message) == [offer]
-  expect worker.messages_at_tick(105s).has(offer)
+  expect not worker.messages_at_tick(105s).has(offer)
 
-  _ = worker.hear(106s, :offer_settled(south_total))
-  expect not worker.messages_at_tick(110s).has(offer)
+  _ = worker.hear(106s, :lease(Lease { until: 135s, progress: worker.progress }))
+  expect worker.messages_at_tick(110s).has(offer)
+
+  _ = worker.hear(111s, :offer_settled(south_total))
+  expect not worker.messages_at_tick(115s).has(offer)
 }
 
 test "no job starts after the lease has run out" {
