@@ -1,8 +1,10 @@
 #!/usr/bin/env python3
-"""Runs the built program on sales that are cut into a piece for each row, which has to be quick."""
+"""Runs the built program on sales that are cut into a piece for each row. Each case takes a few
+seconds, and would take far longer if every piece, message or read meant looking at all the others."""
 import json
 import os
 import subprocess
+from concurrent.futures import ThreadPoolExecutor
 
 ROWS = 40_000
 CPU_SECONDS = 30
@@ -10,22 +12,27 @@ CPU_SECONDS = 30
 sales = [[f"store{row // 20}", f"product{row % 20}", row % 50] for row in range(ROWS)]
 doubled = {"name": "doubled", "seconds": 30, "op": "scale", "of": "sales", "times": 2}
 summed = {"name": "summed", "seconds": 60, "op": "total", "of": "doubled", "by": ["product"]}
+again = {"name": "again", "seconds": 30, "op": "scale", "of": "doubled"}
+everything = {**summed, "name": "everything", "by": []}
+weighed = {"name": "weighed", "seconds": 30, "op": "multiply", "left": "sales",
+           "right": "everything"}
 sold = sum(count for _, _, count in sales)
 
 
-def check(name, steps, budget_rows, expected_sum):
+def check(name, steps, budget_rows, expected_sum, options=(), revisions=()):
     columns = ["store", "product"]
     plan = {
         "workers": 16,
         "budget_rows": budget_rows,
         "inputs": [{"name": "sales", "columns": columns, "split_by": columns, "rows": sales}],
         "steps": steps,
+        "revisions": revisions,
     }
     with open(f"{name}.json", "w") as file:
         json.dump(plan, file)
 
     limited = ["sh", "-c", f'ulimit -t {CPU_SECONDS} && exec "$@"', "sh", os.environ["PROGRAM"]]
-    run = subprocess.run([*limited, f"{name}.json"], capture_output=True, text=True)
+    run = subprocess.run([*limited, f"{name}.json", *options], capture_output=True, text=True)
     assert run.returncode >= 0, f"{name}: killed, with a limit of {CPU_SECONDS} seconds of CPU"
     assert run.returncode == 0, f"{name}: {run.stderr}"
 
@@ -33,4 +40,19 @@ def check(name, steps, budget_rows, expected_sum):
     assert sum(int(row.split()[-1].replace(",", "")) for row in forecast) == expected_sum, name
 
 
-check("full_vault", [doubled, summed], ROWS // 10, 2 * sold)
+all_crash = [f"--crash={worker}@{ROWS * 30 // 16 - 100}+1" for worker in range(1, 17)]
+recount = {"at_seconds": ROWS * 3, "changes": {"sales": [[*key, n + 1] for *key, n in sales]}}
+cases = [
+    ("full_vault", [doubled, summed], ROWS // 10, 2 * sold),
+    ("many_copies", [doubled, summed], ROWS // 2, 2 * sold),
+    ("many_results", [doubled, again], ROWS // 10, 2 * sold),
+    ("many_children", [doubled, everything, weighed], 0, 2 * sold * sold),
+    ("many_losses", [doubled, summed], 0, 2 * sold, ["--loss=30"]),
+    ("many_reads", [doubled, summed], ROWS * 2, 2 * sold, all_crash),
+    ("many_evictions", [doubled, summed], ROWS // 2, 2 * (sold + ROWS), [], [recount]),
+]
+with ThreadPoolExecutor(4) as pool:
+    runs = [pool.submit(check, *case) for case in cases]
+
+failures = [str(run.exception()) for run in runs if run.exception()]
+assert not failures, "\n".join(failures)
