@@ -45,4 +45,4 @@
 - Quantities are never negative. One that passes 2^63 - 1 ends the run with an error and no report.
 - A revision can't remove a row, but can set it to 0. Revisions have to be listed in order of time.
 - The undisturbed run has the same workers and budget, and the default delay and seed.
-- Every heartbeat is simulated, so a simulated year takes about ten seconds with three workers.
+- Of two copies that stand for the same work per row, the older one is evicted first.

@@ -63,7 +63,9 @@ A worker offers a copy of a piece that's slower to rebuild than to write and rea
 takes it only if the exchange shortens recovery from the loss of every worker
 ([src/copies.stet](src/copies.stet)). That's a rule of thumb, and not always the best use of the budget.
 
-A plan with 2,000 stores (4,000 pieces) runs in about a second, and one with 25,000 in 50 seconds.
+A plan with 4,000 pieces runs in under a second, one with 80,000 in about two, and one with 200,000
+in about ten. Simulated time costs too: a year takes 20 seconds with 3 workers, and two minutes with
+16.
 
 ## How sure it is
 **Proved,** for calls that return. That the program never panics is only tested.

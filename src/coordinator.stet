@@ -9,6 +9,7 @@ import ./protocol {
 import ./splitting { Release }
 import ./tables { Rows }
 import ./vault { SavedCopy, Vault }
+import ./worst_case { WorstCase }
 
 const initial_patience = 30s
 
@@ -26,11 +27,11 @@ pub type Coordinator {
   pub readonly results: Map<PieceId, Frozen<Rows>> = Map(),
   pub readonly unfinished: Set<PieceId> = Set(),
   pub readonly releases_published: Size = 0,
-  lineage: Frozen<Lineage>,
+  pub readonly worst_case: WorstCase,
   roster: Map<Size, Member>,  // by machine
   round: Size = 0,
   census: Frozen<Census>? = none,            // none until every member has answered the roll call
-  known_progress: Frozen<Progress>? = none,  // none if it has to be worked out again
+  shared_flags: Frozen<List<Bool>>? = none,  // which pieces are durable, or none after a change
   outbox: Outbox = Outbox {},
 }
 
@@ -40,18 +41,21 @@ pub fn Coordinator.new(
   workers: [WorkerId],
 ) -> Coordinator {
   roster = Map.of(workers, worker => (worker.machine, Member { worker, last_heard: 0s }))
-  Coordinator { vault: Vault.new(budget_rows), lineage, roster }
+  Coordinator { vault: Vault.new(budget_rows), worst_case: WorstCase.new(lineage), roster }
 }
 
 pub fn Coordinator.take_outbox(edit self) -> Outbox { replace(edit @outbox, Outbox {}) }
 
 pub fn Coordinator.publish(edit self, release: Release) {
-  for id, rows in release.originals { @vault.add_original(id, rows) }
-  for id in release.results {
-    if not @results.has(id) { @unfinished.add(id) }
+  for id, rows in release.originals {
+    @vault.add_original(id, rows)
+    @set_durable(id, true)
   }
 
-  @known_progress = none
+  for id in release.results {
+    if not @results.has(id) and @unfinished.add(id) { @worst_case.want(id) }
+  }
+
   @outbox.events.push(:published(@releases_published))
   @releases_published += 1
   @call_round()
@@ -129,8 +133,8 @@ fn Coordinator.call_round(edit self) {
 fn Coordinator.answer_heartbeat(edit self, now: Duration, worker: WorkerId, heartbeat: Heartbeat) {
   // The lease counts from when the heartbeat was sent, so it ends before the patience does.
   until = heartbeat.sent_at + @roster[worker.machine].patience
-  progress = @progress()
-  @send(worker, :lease(Lease { until, progress }))
+  is_durable = @durable_flags()
+  @send(worker, :lease(Lease { until, is_durable }))
 
   inventory = heartbeat.inventory else return
   if @census is some(census) { return @send(worker, :census(census)) }
@@ -142,7 +146,8 @@ fn Coordinator.answer_heartbeat(edit self, now: Duration, worker: WorkerId, hear
 
 fn Coordinator.take_census(edit self, now: Duration) {
   members = @roster.filter_map((_, member) => member.inventory)
-  census = Frozen.of(Census { taken_at: now, members, progress: @progress() })
+  progress = Progress { is_durable: @worst_case.is_durable, unfinished: @unfinished.keys() }
+  census = Frozen.of(Census { taken_at: now, members, progress: Frozen.of(progress) })
   @census = census
   @outbox.events.push(:round_began(@round, census))
   for worker in @members() { @send(worker, :census(census)) }
@@ -159,14 +164,14 @@ fn Coordinator.serve(edit self, worker: WorkerId, ids: [PieceId]) {
 fn Coordinator.accept_result(edit self, id: PieceId, rows: Frozen<Rows>) {
   if not @unfinished.swap_remove(id) { return }
   @results[id] = rows
-  @known_progress = none
+  @set_durable(id, true)
   @outbox.events.push(:delivered(id))
 }
 
 fn Coordinator.consider_offer(edit self, id: PieceId, offered: SavedCopy) {
   proved require not @vault.copies.has(id)
 
-  evicted = copies.make_room(@lineage.value, @vault, @unfinished.keys(), id, offered)
+  evicted = copies.make_room(@vault, edit @worst_case, id, offered)
     else return @outbox.events.push(:declined(id))
   spec full = @vault
   for at, other in evicted {
@@ -179,20 +184,25 @@ fn Coordinator.consider_offer(edit self, id: PieceId, offered: SavedCopy) {
     invariant not @vault.copies.has(id)
 
     @vault.evict(other)
+    @set_durable(other, false)
     @outbox.events.push(:evicted(other))
   }
 
   @vault.save(id, offered)
-  @known_progress = none
+  @set_durable(id, true)
   @outbox.events.push(:saved(id, offered.size()))
 }
 
-fn Coordinator.progress(edit self) -> Frozen<Progress> {
-  if @known_progress is some(progress) { return progress }
-  is_durable = @vault.contents(@lineage.pieces.size)
-  progress = Frozen.of(Progress { is_durable, unfinished: @unfinished.keys() })
-  @known_progress = progress
-  progress
+fn Coordinator.set_durable(edit self, id: PieceId, is_durable: Bool) {
+  @worst_case.set_durable(id, is_durable)
+  @shared_flags = none
+}
+
+// Leases share one list until something changes.
+fn Coordinator.durable_flags(edit self) -> Frozen<List<Bool>> {
+  flags = @shared_flags else Frozen.of(@worst_case.is_durable)
+  @shared_flags = flags
+  flags
 }
 
 fn Coordinator.send(edit self, worker: WorkerId, take message: Message) {

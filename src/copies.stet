@@ -1,9 +1,10 @@
 // Save it or recompute it. A worker decides whether a piece deserves a copy, and the vault's keeper
 // decides what gives way when the budget is full. The vault itself enforces the budget.
 import ./lineage { Lineage, PieceId }
-import ./recovery { parents_of, seconds_to_build, trace_back }
+import ./recovery { seconds_to_build }
 import ./tables { Rows }
 import ./vault { SavedCopy, Vault }
+import ./worst_case { WorstCase }
 
 // Returns the copy to offer, if recreating the piece from what's already durable would take longer
 // than writing it out and reading it back.
@@ -14,17 +15,17 @@ pub fn worth_saving(
   is_durable: [Bool],
   time_per_row: Duration,
 ) -> SavedCopy? {
-  saved = SavedCopy { rows, rebuild_seconds: seconds_to_build(lineage, [id], is_durable) }
+  saved = SavedCopy { rows, rebuild_seconds: seconds_to_build(lineage, id, is_durable) }
   round_trip = time_per_row * saved.size() * 2
   if Duration.from_seconds(saved.rebuild_seconds) > round_trip { saved } else { none }
 }
 
 // Returns the copies to evict so that the offered one fits, or none to decline it. An exchange is
-// made only if it shortens the worst recovery, in which every worker is lost at once.
+// made only if it shortens the worst recovery, in which every worker is lost at once. It's tried
+// out on `worst_case`, which is then put back as it was.
 pub fn make_room(
-  lineage: Lineage,
   vault: Vault,
-  unfinished: [PieceId],
+  edit worst_case: WorstCase,
   id: PieceId,
   offered: SavedCopy,
 ) -> List<PieceId>? {
@@ -48,41 +49,32 @@ pub fn make_room(
   if shortfall <= 0 { return [] }
   if offered.size() > vault.budget_rows { return none }
 
-  var is_durable = vault.contents(lineage.pieces.size)
-  seconds_before = seconds_to_build(lineage, unfinished, is_durable)
-  is_durable[id] = true
-  is_relied_on = parents_of(lineage, trace_back(lineage, unfinished, is_durable))
-  evicted = least_valuable(vault, is_relied_on, shortfall)
-  for other in evicted { is_durable[other] = false }
+  seconds_before = worst_case.seconds
+  worst_case.set_durable(id, true)
+  evicted = least_valuable(vault, worst_case, shortfall)
+  for other in evicted { worst_case.set_durable(other, false) }
+  is_better = worst_case.seconds < seconds_before
 
-  if seconds_to_build(lineage, unfinished, is_durable) < seconds_before { evicted } else { none }
+  for other in evicted { worst_case.set_durable(other, true) }
+  worst_case.set_durable(id, false)
+  if is_better { evicted } else { none }
 }
 
 // Picks copies that free enough rows: first those that nothing relies on, and then those that stand
 // for the least work per row.
-fn least_valuable(vault: Vault, is_relied_on: [Bool], shortfall: Int) -> List<PieceId> {
+fn least_valuable(vault: Vault, worst_case: WorstCase, shortfall: Int) -> List<PieceId> {
   proved require shortfall <= vault.used_rows
   claim result.all_distinct(id => id) and every id in result { vault.copies.has(id) }
   claim vault.rows_of(result) >= shortfall
   claim every id in result { vault.rows_of(result) - vault.rows_of([id]) < shortfall }
 
-  candidates = vault.copies.keys().sorted_by(id => {
-    saved = vault.copies[id]
-    (is_relied_on[id], F64(saved.rebuild_seconds) / F64(saved.size()))
-  })
-
   prove vault.rows_of(vault.copies.keys()) == vault.used_rows
-  prove vault.rows_of(candidates) == vault.used_rows
-  prove candidates.all_distinct(id => id)
-  var evicted = List<PieceId>(), surplus = -shortfall
-  for at, id in candidates {
-    invariant evicted == candidates[..at]
-    invariant surplus == vault.rows_of(evicted) - shortfall
-
-    if surplus >= 0 { break }
-    evicted.push(id)
-    surplus += vault.copies[id].size()
-  }
+  prove vault.rows_of(vault.by_value) == vault.used_rows
+  proof rows_add_up(vault, vault.by_value, worst_case)
+  (spare, spare_rows) = first_to_go(vault, worst_case, is_relied_on: false, wanted_rows: shortfall)
+  (others, other_rows) =
+    first_to_go(vault, worst_case, is_relied_on: true, wanted_rows: shortfall - spare_rows)
+  var evicted = spare + others, surplus = spare_rows + other_rows - shortfall
 
   // The last pick may be large enough to reprieve an earlier one.
   for at in reverse 0..evicted.size {
@@ -99,4 +91,47 @@ fn least_valuable(vault: Vault, is_relied_on: [Bool], shortfall: Int) -> List<Pi
   }
 
   evicted
+}
+
+// Takes the least valuable copies that are relied on, or that aren't, until they have enough rows.
+// Returns them and their rows.
+fn first_to_go(
+  vault: Vault,
+  worst_case: WorstCase,
+  is_relied_on: Bool,
+  wanted_rows: Int,
+) -> (List<PieceId>, Int) {
+  claim result.0.all_distinct(id => id) and result.1 == vault.rows_of(result.0)
+  claim every id in result.0 {
+    vault.copies.has(id) and worst_case.relies_on(id) == is_relied_on
+  }
+
+  claim result.1 >= wanted_rows
+    or result.1 == rows_among(vault, vault.by_value, worst_case, is_relied_on)
+
+  var picked = List<PieceId>(), rows = 0
+  for at, id in vault.by_value {
+    invariant picked.all_distinct(other => other) and rows == vault.rows_of(picked)
+    invariant every other in picked {
+      vault.by_value[..at].has(other) and worst_case.relies_on(other) == is_relied_on
+    }
+
+    invariant rows == rows_among(vault, vault.by_value[..at], worst_case, is_relied_on)
+
+    if rows >= wanted_rows { break }
+    if worst_case.relies_on(id) != is_relied_on { continue }
+    picked.push(id)
+    rows += vault.copies[id].size()
+  }
+
+  (picked, rows)
+}
+
+spec fn rows_among(vault: Vault, ids: [PieceId], worst_case: WorstCase, is_relied_on: Bool) -> Int {
+  ids.sum(id => if worst_case.relies_on(id) == is_relied_on { vault.rows_of([id]) } else { 0 })
+}
+
+proof fn rows_add_up(vault: Vault, ids: [PieceId], worst_case: WorstCase) {
+  claim rows_among(vault, ids, worst_case, false) + rows_among(vault, ids, worst_case, true)
+    == vault.rows_of(ids)
 }

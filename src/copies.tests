@@ -17,6 +17,12 @@ test "a cheap step is worth saving only while its costly ancestor has no copy" {
   expect seconds_at_stake(north_parts, 6, [north_total]) is none
 }
 
+fn wanting(ids: [PieceId]) -> WorstCase {
+  var worst_case = WorstCase.new(Frozen.of(chairs_project().lineage))
+  for id in ids { worst_case.want(id) }
+  worst_case
+}
+
 // Offers a piece to a vault that has these copies, each given with its size.
 fn evictions(
   budget_rows: Size,
@@ -24,17 +30,22 @@ fn evictions(
   id: PieceId,
   size: Size,
 ) -> List<PieceId>? {
-  lineage = chairs_project().lineage
-  var vault = Vault.new(budget_rows)
-  for original in 0..=recipe { vault.add_original(original, rows_of_size(1)) }
-  for (other, other_size) in held {
-    vault.save(other, SavedCopy { rows: rows_of_size(other_size), rebuild_seconds: 100 })
+  var vault = Vault.new(budget_rows), worst_case = wanting([order])
+  for original in 0..=recipe {
+    vault.add_original(original, rows_of_size(1))
+    worst_case.set_durable(original, true)
   }
 
-  make_room(lineage, vault, [order], id, SavedCopy {
-    rows: rows_of_size(size),
-    rebuild_seconds: 10,
-  })
+  for (other, other_size) in held {
+    vault.save(other, SavedCopy { rows: rows_of_size(other_size), rebuild_seconds: 100 })
+    worst_case.set_durable(other, true)
+  }
+
+  before = worst_case
+  offered = SavedCopy { rows: rows_of_size(size), rebuild_seconds: 10 }
+  evicted = make_room(vault, edit worst_case, id, offered)
+  expect worst_case == before
+  evicted
 }
 
 test "a copy that fits evicts nothing, and one above the budget is declined" {
@@ -60,14 +71,24 @@ test "no more is evicted than the copy needs" {
   var vault = Vault.new(4)
   vault.save(0, SavedCopy { rows: rows_of_size(1), rebuild_seconds: 1 })
   vault.save(1, SavedCopy { rows: rows_of_size(3), rebuild_seconds: 90 })
-  expect least_valuable(vault, [true, true], 1) == [0]
-  expect least_valuable(vault, [true, true], 3) == [1]
-  expect least_valuable(vault, [true, true], 4) == [0, 1]
+  expect least_valuable(vault, wanting([0, 1]), 1) == [0]
+  expect least_valuable(vault, wanting([0, 1]), 3) == [1]
+  expect least_valuable(vault, wanting([0, 1]), 4) == [0, 1]
 }
 
 test "the copy that stands for the least work per row goes first" {
   var vault = Vault.new(4)
   vault.save(0, SavedCopy { rows: rows_of_size(1), rebuild_seconds: 40 })
   vault.save(1, SavedCopy { rows: rows_of_size(3), rebuild_seconds: 90 })
-  expect least_valuable(vault, [true, true], 1) == [1]
+  expect least_valuable(vault, wanting([0, 1]), 1) == [1]
+}
+
+test "of copies that are worth the same, the oldest goes first, unless only it is relied on" {
+  var vault = Vault.new(3)
+  for id in [2, 0, 1] {
+    vault.save(id, SavedCopy { rows: rows_of_size(1), rebuild_seconds: 9 })
+  }
+
+  expect least_valuable(vault, wanting([0, 1, 2]), 2) == [2, 0]
+  expect least_valuable(vault, wanting([2]), 3) == [0, 1, 2]
 }

@@ -39,9 +39,10 @@ pub data Job { piece: PieceId, done_at: Duration }
 
 pub data Census { taken_at: Duration, members: List<Inventory>, progress: Frozen<Progress> }
 
-// What the coordinator has: the vault's contents, and the results that it's still waiting for.
+// What the coordinator has, in the vault or as delivered results, and the results that it's still
+// waiting for.
 pub data Progress { is_durable: List<Bool>, unfinished: List<PieceId> }
 
 // A promise not to write the worker off before this time. A worker only starts a job under a lease,
 // so one that's cut off stops before its work is given to others.
-pub data Lease { until: Duration, progress: Frozen<Progress> }
+pub data Lease { until: Duration, is_durable: Frozen<List<Bool>> }

@@ -127,11 +127,14 @@ spec fn is_parent_of_any(lineage: Lineage, id: Int, children: [Bool]) -> Bool {
   }
 }
 
-// Returns the seconds of work that it takes to have all the wanted pieces.
-pub fn seconds_to_build(lineage: Lineage, wanted: [PieceId], is_available: [Bool]) -> Int {
-  var seconds = 0
-  for id, is_needed in trace_back(lineage, wanted, is_available) {
-    if is_needed { seconds += lineage.pieces[id].seconds }
+// Returns the seconds of work that it takes to have the piece. It visits only what has to be built.
+pub fn seconds_to_build(lineage: Lineage, wanted: PieceId, is_available: [Bool]) -> Int {
+  var seconds = 0, to_visit: List<PieceId> = [wanted], is_counted = copy is_available
+  while to_visit.pop() is some(id) {
+    if is_counted[id] { continue }
+    is_counted[id] = true
+    seconds += lineage.pieces[id].seconds
+    to_visit.extend(lineage.pieces[id].parents)
   }
 
   seconds

@@ -73,3 +73,10 @@ pub fn computed_seconds(lineage: Lineage, journal: [Entry]) -> Int {
     0
   })
 }
+
+// Returns the time that it takes to build the pieces whose flags are set.
+pub fn seconds_of(lineage: Lineage, is_built: [Bool]) -> Int {
+  List
+    .filled_by(is_built.size, id => if is_built[id] { Int(lineage.pieces[id].seconds) } else { 0 })
+    .sum()
+}

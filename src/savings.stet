@@ -170,10 +170,10 @@ fn Ledger.credit(edit self, saved: PieceId, reader: WorkerId) {
   require @members.has(reader)
 
   @accounts[saved].reads += 1
-  ends_trace =
-    List.filled_by(@is_covered.size, id => @is_covered[id] or (@is_parent[id] and id != saved))
-  for id, is_spared in trace_back(@lineage, [saved], ends_trace) {
-    if not is_spared { continue }
+  var to_visit: List<PieceId> = [saved]
+  while to_visit.pop() is some(id) {
+    if @is_covered[id] or (@is_parent[id] and id != saved) { continue }
+    to_visit.extend(@lineage.pieces[id].parents)
     @is_covered[id] = true
     @credits[Work { piece: id, reader }] = saved
     @accounts[saved].spared_seconds += @lineage.pieces[id].seconds

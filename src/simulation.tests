@@ -2,6 +2,7 @@ import random
 import ./lineage { PieceId }
 import ./model
 import ./plan { Revision }
+import ./recovery
 import ./samples { chairs, computed_seconds, make_faults }
 import ./savings
 import ./splitting
@@ -152,6 +153,21 @@ fn Simulation.is_needed(self, id: PieceId, members: [WorkerId]) -> Bool {
   false
 }
 
+// Compares the coordinator's running account of the worst case with a fresh trace.
+fn Simulation.check_worst_case(self) {
+  lineage = @lineage.value
+  worst_case = @coordinator.worst_case
+  is_durable = List.filled_by(lineage.pieces.size, id => {
+    @coordinator.vault.get(id) is not none or @coordinator.results.has(id)
+  })
+
+  is_built = recovery.trace_back(lineage, @coordinator.unfinished.keys(), is_durable)
+  expect worst_case.is_durable == is_durable
+  expect worst_case.seconds == samples.seconds_of(lineage, is_built)
+  is_parent = recovery.parents_of(lineage, is_built)
+  expect @coordinator.vault.copies.all((id, _) => worst_case.relies_on(id) == is_parent[id])
+}
+
 // Checks the rules after every step of a run.
 fn audited_run(sample: Plan, faults: Faults) -> Outcome {
   var simulation = Simulation.new(sample, splitting.split(sample), faults)
@@ -167,6 +183,7 @@ fn audited_run(sample: Plan, faults: Faults) -> Outcome {
       expect release.originals.all((id, _) => vault.originals.has(id))
     }
 
+    if simulation.journal.size > first_new { simulation.check_worst_case() }
     for entry in simulation.journal[first_new..] {
       if entry.event is :round_began(_, census) {
         members = census.members.map(each => each.worker)

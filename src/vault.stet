@@ -8,12 +8,16 @@ pub data SavedCopy { rows: Frozen<Rows>, rebuild_seconds: Int }
 // An empty piece counts as one row, so that a budget of 0 means no copies.
 pub fn SavedCopy.size(self) -> Size { max(@rows.value.size, 1) }
 
+fn SavedCopy.seconds_per_row(self) -> F64 { F64(@rebuild_seconds) / F64(@size()) }
+
 pub type Vault {
   pub readonly budget_rows: Size,
   pub readonly used_rows: Size = 0,
   pub readonly originals: Map<PieceId, Frozen<Rows>> = Map(),
   pub readonly copies: Map<PieceId, SavedCopy> = Map(),
+  pub readonly by_value: List<PieceId> = [],  // the least work per row first, and then the oldest
 }
+  claim is_permutation(@by_value, @copies.keys())
   claim @used_rows == @copies.values().sum(saved => saved.size())
   claim @copies.values().sum(saved => saved.rows.value.size) <= @used_rows <= @budget_rows
   claim every method { @budget_rows == old @budget_rows }
@@ -44,6 +48,9 @@ pub fn Vault.save(edit self, id: PieceId, saved: SavedCopy) {
   proved require not @copies.has(id), saved.size() <= @free_rows()
   claim @copies.has(id) and identical(@copies[id], saved)
 
+  value = saved.seconds_per_row()
+  rank = @by_value.partition_point(other => @copies[other].seconds_per_row() <= value)
+  @by_value.insert(rank, id)
   @copies[id] = saved
   @used_rows += saved.size()
 }
@@ -52,18 +59,11 @@ pub fn Vault.evict(edit self, id: PieceId) {
   require @copies.has(id)
   proved require @copies.has(id)
 
+  _ = @by_value.remove(@by_value.find(id) else panic("every copy has a rank"))
   @used_rows -= @copies[id].size()
   @copies.swap_remove(id)
 }
 
 pub fn Vault.get(self, id: PieceId) -> Frozen<Rows>? {
   if @originals.get(id) is some(rows) { rows } else { @copies.get(id)?.rows }
-}
-
-// Returns a flag for each piece, which is set if the vault has it.
-pub fn Vault.contents(self, piece_count: Size) -> List<Bool> {
-  var is_durable = List.filled(piece_count, false)
-  for id, _ in @originals { is_durable[id] = true }
-  for id, _ in @copies { is_durable[id] = true }
-  is_durable
 }

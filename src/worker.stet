@@ -1,9 +1,10 @@
 // The rules that each worker follows. All of its state is in memory, and a crash loses it.
+import ./backlog { Backlog }
 import ./copies
 import ./journal { Outbox }
 import ./lineage { Lineage, PieceId }
 import ./orders { Orders, orders_for }
-import ./protocol { Address, Envelope, Heartbeat, Inventory, Job, Message, Progress, WorkerId }
+import ./protocol { Address, Census, Envelope, Heartbeat, Inventory, Job, Message, WorkerId }
 import ./tables { Rows }
 import ./vault { SavedCopy }
 
@@ -14,9 +15,11 @@ pub type Worker {
   pub readonly round: Size = 0,
   lineage: Frozen<Lineage>,
   time_per_row: Duration,
-  orders: Orders? = none,  // none from a roll call until its census
+  orders: Orders? = none,    // none from a roll call until its census
+  backlog: Backlog? = none,  // what's left of the orders' pieces to build
   lease_until: Duration = 0s,
-  progress: Frozen<Progress>,  // as last heard from the coordinator
+  is_durable: Frozen<List<Bool>>,    // as last heard from the coordinator
+  open_results: List<PieceId> = [],  // those that it holds and has to deliver in this round
   open_offers: Map<PieceId, SavedCopy> = Map(),
   outbox: Outbox = Outbox {},
 }
@@ -24,8 +27,8 @@ pub type Worker {
 pub data TooLarge { piece: Text }
 
 pub fn Worker.new(id: WorkerId, lineage: Frozen<Lineage>, time_per_row: Duration) -> Worker {
-  progress = Progress { is_durable: List.filled(lineage.pieces.size, false), unfinished: [] }
-  Worker { id, lineage, time_per_row, progress: Frozen.of(progress) }
+  is_durable = Frozen.of(List.filled(lineage.pieces.size, false))
+  Worker { id, lineage, time_per_row, is_durable }
 }
 
 pub fn Worker.take_outbox(edit self) -> Outbox { replace(edit @outbox, Outbox {}) }
@@ -44,20 +47,17 @@ pub fn Worker.receive(edit self, now: Duration, envelope: Envelope) {
   if envelope.message is :roll_call and envelope.round > @round {
     @round = envelope.round
     @orders = none
+    @backlog = none
+    @open_results.clear()
   }
 
   if envelope.round != @round and not @is_still_awaited(envelope) { return }
   match envelope.message {
     :roll_call => @send_heartbeat(now)
-    :census(census) => if @orders is none {
-      @orders = orders_for(@id, @lineage.value, census.value)
-      @progress = census.progress
-      @fetch_parents()
-      @send_results()
-    }
+    :census(census) => if @orders is none { @begin_round(census.value) }
     :lease(lease) => {
       @lease_until = max(@lease_until, lease.until)
-      @progress = lease.progress
+      @is_durable = lease.is_durable
       @send_results()
     }
     :fetch(ids) => for id in ids { @send_if_held(envelope.from, id) }
@@ -67,6 +67,16 @@ pub fn Worker.receive(edit self, now: Duration, envelope: Envelope) {
   }
 
   @start_next_job(now)
+}
+
+fn Worker.begin_round(edit self, census: Census) {
+  orders = orders_for(@id, @lineage.value, census)
+  @backlog = Backlog.new(@lineage.value, orders.to_build, @held)
+  @open_results = census.progress.unfinished.filter(id => orders.to_send.has(id) and @held.has(id))
+  @is_durable = Frozen.of(census.progress.is_durable)
+  @orders = orders
+  @fetch_parents()
+  @send_results()
 }
 
 // A transfer may outlast its round. If the orders still name its sender as the source, this round
@@ -85,22 +95,23 @@ pub fn Worker.finish_job(edit self, now: Duration) {
     fail TooLarge { piece: @lineage.value.name(id) }
   }
 
-  @held[id] = rows
+  @hold(id, rows)
   @outbox.events.push(:built(@id, id))
-  for consumer in @consumers(id) { @send(consumer, :piece(id, rows)) }
+  for consumer in @consumers(id) {
+    @send(consumer, :piece(id, rows))
+    if consumer is :coordinator { @open_results.push(id) }
+  }
+
   @consider_copy(id, rows)
   @start_next_job(now)
 }
 
 fn Worker.start_next_job(edit self, now: Duration) {
   if @job is not none or now >= @lease_until { return }
-  edit orders = @orders else return
-  pieces = @lineage.pieces
-  at = orders.to_build.find_where(id => pieces[id].parents.all(parent => @held.has(parent)))
-    else return
-  id = orders.to_build.remove(at)
+  edit backlog = @backlog else return
+  id = backlog.take_ready() else return
 
-  done_at = now + Duration.from_seconds(pieces[id].seconds)
+  done_at = now + Duration.from_seconds(@lineage.pieces[id].seconds)
   @job = Job { piece: id, done_at }
   @outbox.alarm = done_at
   @outbox.events.push(:started(@id, id))
@@ -108,36 +119,37 @@ fn Worker.start_next_job(edit self, now: Duration) {
 
 fn Worker.accept(edit self, id: PieceId, rows: Frozen<Rows>, from: Address) {
   if @held.has(id) { return }
-  @held[id] = rows
+  @hold(id, rows)
   if from is :coordinator and not @lineage.value.is_original(id) {
     @outbox.events.push(:read_back(@id, id, @round))
   }
+}
+
+fn Worker.hold(edit self, id: PieceId, rows: Frozen<Rows>) {
+  @held[id] = rows
+  if edit @backlog is some(backlog) { backlog.supply(id) }
 }
 
 // A result goes to the forecasters, so it needs no copy.
 fn Worker.consider_copy(edit self, id: PieceId, rows: Frozen<Rows>) {
   if @lineage.value.is_result(id) { return }
   saved =
-    copies.worth_saving(@lineage.value, id, rows, @progress.is_durable, @time_per_row) else return
+    copies.worth_saving(@lineage.value, id, rows, @is_durable.value, @time_per_row) else return
   @open_offers[id] = saved
   @send(:coordinator, :offer(id, saved))
 }
 
 fn Worker.fetch_parents(edit self) {
-  orders = @orders else return
+  edit orders = @orders else return
+  orders.to_fetch.retain((id, _) => not @held.has(id))
   var requests = Map<Address, List<PieceId>>()
-  for id, source in orders.to_fetch {
-    if not @held.has(id) { requests.get_or_insert(source, []).push(id) }
-  }
-
+  for id, source in orders.to_fetch { requests.get_or_insert(source, []).push(id) }
   for source, ids in requests { @send(source, :fetch(ids)) }
 }
 
 fn Worker.send_results(edit self) {
-  progress = @progress
-  for id in progress.unfinished {
-    if not @consumers(id).is_empty() { @send_if_held(:coordinator, id) }
-  }
+  @open_results.retain(id => not @is_durable.value[id])
+  for id in copy @open_results { @send_if_held(:coordinator, id) }
 }
 
 fn Worker.consumers(self, id: PieceId) -> List<Address> {

@@ -17,7 +17,7 @@ fn briefed_worker() -> Worker {
   var worker = Worker.new(ann, Frozen.of(chairs_project().lineage), 10ms)
   _ = worker.hear(0s, :roll_call)
   _ = worker.hear(0s, :census(Frozen.of(census)))
-  _ = worker.hear(0s, :lease(Lease { until: 30s, progress: census.progress }))
+  _ = worker.hear(0s, :lease(Lease { until: 30s, is_durable: worker.is_durable }))
   worker
 }
 
@@ -44,7 +44,7 @@ test "a costly piece is offered until the vault answers, but not while out of to
   expect worker.take_outbox().envelopes.map(envelope => envelope.message) == [offer]
   expect not worker.messages_at_tick(105s).has(offer)
 
-  _ = worker.hear(106s, :lease(Lease { until: 135s, progress: worker.progress }))
+  _ = worker.hear(106s, :lease(Lease { until: 135s, is_durable: worker.is_durable }))
   expect worker.messages_at_tick(110s).has(offer)
 
   _ = worker.hear(111s, :offer_settled(south_total))
@@ -54,7 +54,7 @@ test "a costly piece is offered until the vault answers, but not while out of to
 test "no job starts after the lease has run out" {
   var worker = briefed_worker()
   expect worker.hear(30s, original(bath_sales)).events == []
-  expect worker.hear(31s, :lease(Lease { until: 60s, progress: worker.progress })).events
+  expect worker.hear(31s, :lease(Lease { until: 60s, is_durable: worker.is_durable })).events
     == [:started(ann, south_total)]
 }
 
@@ -74,7 +74,7 @@ test "a roll call cancels the orders, but the job goes on and is reported" {
   expect not worker.held.has(recipe)
 
   _ = worker.hear(99s, original(recipe), round: 2)
-  _ = worker.hear(99s, :lease(Lease { until: 200s, progress: worker.progress }), round: 2)
+  _ = worker.hear(99s, :lease(Lease { until: 200s, is_durable: worker.is_durable }), round: 2)
   worker.finish_job(101s)
   expect not worker.take_outbox().events.has(:started(ann, south_parts))
 }
