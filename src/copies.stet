@@ -78,7 +78,6 @@ fn least_valuable(vault: Vault, worst_case: WorstCase, shortfall: Int) -> List<P
 
   // The last pick may be large enough to reprieve an earlier one.
   for at in reverse 0..evicted.size {
-    invariant at <= evicted.size
     invariant evicted.all_distinct(id => id) and every id in evicted { vault.copies.has(id) }
     invariant surplus >= 0 and surplus == vault.rows_of(evicted) - shortfall
     invariant every later in at..evicted.size { vault.copies[evicted[later]].size() > surplus }
