@@ -7,8 +7,19 @@
   dropped. The budget is for copies of intermediate pieces.
 - Can durable storage disappear too? Here it can't. The coordinator, which keeps it, never crashes.
 - Has a copy spared its whole cost if the rebuilding would have been cut short, by a second crash or
-  by a worker that comes back with the piece? Here it has, as soon as it's read. So after several
-  faults, the time spared can be more than the extra computing of a run with `--budget 0`.
+  by a worker that comes back with the piece? Here it has, as soon as it's read. So even after one
+  short cut, the time spared can be far more than the extra computing of a run with `--budget 0`.
+  The furniture plan with `--cut 1@1800+40` reports 0:11:50 spared, yet with no copies it starts
+  only 0:04:00 of rebuilding and finishes just as soon. The report could also give the real
+  difference, from a third run, though not for each copy.
+- Should the vault keep copies for revisions that haven't come yet? Here it thinks only of the
+  forecasts in progress, so a larger budget can do worse. If all of the furniture plan's workers
+  crash at second 1000, recomputing takes 0:12:40 with a budget of 3, and 0:22:40 with 6 or 0.
+- Should a slow transfer be asked for again while it's still on its way? Here it is, every five
+  seconds, and the network has room for every repeat. So `--loss` hardly delays a large piece, and
+  each lost repeat is counted, even if the first attempt arrives.
+- May idle time be skipped? Here every heartbeat is simulated, since lost ones get workers written
+  off. So a year of weekly revisions takes two minutes with 16 workers, nearly all of it idle.
 
 ## Rules that must always hold
 1. My forecast has the same figures whatever crashed or got lost on the way.
@@ -18,7 +29,7 @@
 5. My original inputs are never dropped to make room.
 6. As long as one worker stays up and in touch, I get my forecast. If none does, I'm told so.
 7. The time that copies are said to have spared is work that recovery would have needed without
-   them.
+   them, as things stood when each was read.
 
 ## Other rules
 - "Time spared" is workers' computing time, and not how much sooner the forecast came. Transfers

@@ -61,7 +61,7 @@ backward and takes its share ([src/protocol.stet](src/protocol.stet)).
 
 A worker offers a copy of a piece that's slower to rebuild than to write and read back. A full vault
 takes it only if the exchange shortens recovery from the loss of every worker
-([src/copies.stet](src/copies.stet)). That's a rule of thumb, and not always the best use of the budget.
+([src/copies.stet](src/copies.stet)). That's a rule of thumb, and a larger budget can even do worse.
 
 A plan with 4,000 pieces runs in under a second, one with 80,000 in about two, and one with 200,000
 in about ten. Simulated time costs too: a year takes 20 seconds with 3 workers, and two minutes with
@@ -71,9 +71,11 @@ in about ten. Simulated time costs too: a year takes 20 seconds with 3 workers, 
 **Proved,** for calls that return. That the program never panics is only tested.
 - **Budget.** The vault's copies never have more rows than its budget, and it never drops or changes
   an original input. It's never asked to save a copy that doesn't fit, or to evict one that it lacks.
-- **Eviction.** The copies that give way to a new one are all in the vault, and none is named twice.
-  They free enough rows, and wouldn't if any one of them stayed. A copy that fits already is never
-  declined. Whether an exchange is worth making, and which copies go first, is only tested.
+  That it's given the plan's budget and every input is only tested.
+- **Eviction.** The copies chosen to give way to a new one are all in the vault, and none is named
+  twice. They free enough rows, and wouldn't if any one of them stayed. If the new copy fits already,
+  the choice is to keep it and evict nothing. Whether an exchange is worth making, which copies go
+  first, and that the coordinator does just what was chosen, is only tested.
 - **Recovery.** Given a round's census, each missing piece that an unfinished result needs is in
   exactly one worker's orders, once, and no other piece is in any. That the census is true, that the
   orders say where to get each parent, and that the workers follow them, is only tested.
@@ -94,10 +96,12 @@ in about ten. Simulated time costs too: a year takes 20 seconds with 3 workers, 
 **Only tested,** on hundreds of generated plans
 - Under crashes, cuts, losses and delays, the run finishes if one worker comes back, and each
   revision's figures match a separate whole-table model.
+- A forecast doesn't wait for revisions to stop coming, or for the other workers to stop crashing.
 - Whenever a worker starts a piece, an unfinished result needs it, and neither the vault nor any
   worker in the round has it.
 - The total time spared equals the extra computing of a real run with no copies, in two cases. In one,
   all the machines crash together between revisions. In the other, some crash or are cut off for good
   at one moment in mid-work, and messages may be lost from then on, but no survivor is written off.
 - Under any other faults the two runs part ways, so each copy's time is compared with a plain model
-  of the rules in [NOTES.md](NOTES.md).
+  of the rules in [NOTES.md](NOTES.md). There the time spared can be well above the real difference,
+  as when a cut-off worker comes back with the pieces.
