@@ -1,6 +1,6 @@
 // These tests run the real main on a simulated machine.
 import server/scenarios { CommandResult, run_command }
-import ./samples { chairs }
+import ./samples { chairs, two_regions }
 
 fn with_plan(source: Str, scene: fn()) {
   scenarios.run(main, autostart: false, files: [("plan", source)], scene)
@@ -137,4 +137,123 @@ test "a damaged plan is refused or runs, and never panics" (position: u16, new_b
   if new_byte is some(byte) { source[at] = byte } else { source.truncate(at) }
   damaged = plan.parse(source) catch _ { return }
   expect simulation.run(damaged, splitting.split(damaged), Faults {}).is_complete()
+}
+
+test "after a short cut, copies really spare far less than their credit" with scenarios {
+  expected = """
+    Forecast order, revision 1, ready at 0:07:25
+    product  quantity
+    chair          24
+
+    Copies, with a budget of 3 rows
+    piece               rows  now   reads   spared
+    regional[north] r1     1  kept      0  0:00:00
+    regional[south] r1     1  kept      0  0:00:00
+    national r1            1  kept      1  0:06:40
+    total                  3  kept         0:06:40
+
+    Recomputed after 0 crashes and 1 lost transfer
+    piece     worker  started     cost
+    order r1       2  0:07:15  0:00:10
+    total                      0:00:10
+
+    Finished at 0:07:25. An undisturbed run gives the same figures at 0:06:50.
+    Workers computed for 0:08:40 in all.
+    With no copies, they compute for 0:08:45 and finish at 0:07:30. Copies really spared 0:00:05.
+
+    """
+
+  with_plan(two_regions(workers: 2, budget_rows: 3), () => {
+    expect run_command("plan --cut 1@405+45 --delay 0") == CommandResult { stdout: expected }
+  })
+}
+
+test "a piece that's cut short counts only until the crash" with scenarios {
+  expected = """
+    Forecast order, revision 1, ready at 0:11:10
+    product  quantity
+    chair          24
+
+    Copies, with a budget of 3 rows
+    piece               rows  now   reads   spared
+    regional[north] r1     1  kept      3  0:05:00
+    regional[south] r1     1  kept      3  0:05:00
+    national r1            1  kept      0  0:00:00
+    total                  3  kept         0:10:00
+
+    Recomputed after 3 crashes and 0 lost transfers
+    piece        worker  started     cost
+    national r1       1  0:04:20  0:05:00
+    national r1       1  0:05:10  0:05:00
+    national r1       1  0:06:00  0:05:00
+    total                         0:15:00
+
+    Finished at 0:11:10. An undisturbed run gives the same figures at 0:08:30.
+    Workers computed for 0:10:40 in all.
+    With no copies, they compute for 0:14:00 and finish at 0:14:30. Copies really spared 0:03:20.
+
+    """
+
+  with_plan(two_regions(workers: 1, budget_rows: 3), () => {
+    expect run_command("plan --crash 1@250+10 --crash 1@300+10 --crash 1@350+10 --delay 0")
+      == CommandResult { stdout: expected }
+  })
+}
+
+test "a run with a budget of 0 isn't compared with itself" with scenarios {
+  expected = """
+    Forecast order, revision 1, ready at 0:14:30
+    product  quantity
+    chair          24
+
+    Copies, with a budget of 0 rows: none
+
+    Recomputed after 3 crashes and 0 lost transfers
+    piece               worker  started     cost
+    regional[north] r1       1  0:04:20  0:01:40
+    regional[north] r1       1  0:05:10  0:01:40
+    regional[north] r1       1  0:06:00  0:01:40
+    regional[south] r1       1  0:07:40  0:01:40
+    national r1              1  0:09:20  0:05:00
+    total                                0:11:40
+
+    Finished at 0:14:30. An undisturbed run gives the same figures at 0:08:30.
+    Workers computed for 0:14:00 in all.
+
+    """
+
+  with_plan(two_regions(workers: 1, budget_rows: 3), () => {
+    crashes = "--crash 1@250+10 --crash 1@300+10 --crash 1@350+10"
+    expect run_command("plan {crashes} --budget 0 --delay 0") == CommandResult { stdout: expected }
+  })
+}
+
+test "no difference is given if the run with no copies gives up" with scenarios {
+  expected = """
+    Forecast order, revision 1, ready at 0:08:45
+    product  quantity
+    chair          24
+
+    Copies, with a budget of 3 rows
+    piece               rows  now   reads   spared
+    regional[north] r1     1  kept      0  0:00:00
+    regional[south] r1     1  kept      0  0:00:00
+    national r1            1  kept      1  0:08:20
+    total                  3  kept         0:08:20
+
+    Recomputed after 1 crash and 0 lost transfers
+    piece     worker  started     cost
+    order r1       1  0:08:35  0:00:10
+    total                      0:00:10
+
+    Finished at 0:08:45. An undisturbed run gives the same figures at 0:08:30.
+    Workers computed for 0:08:35 in all.
+    With no copies, they compute for 0:09:50 and give up at 0:10:25.
+
+    """
+
+  with_plan(two_regions(workers: 1, budget_rows: 3), () => {
+    expect run_command("plan --crash 1@505+10 --crash 1@600 --delay 0")
+      == CommandResult { stdout: expected }
+  })
 }

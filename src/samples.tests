@@ -45,6 +45,27 @@ pub fn census_of(members: List<Inventory>, copies: [Size] = []) -> Census {
   Census { taken_at: 0s, members, progress }
 }
 
+// Returns a plan that takes 100 seconds for each region, 300 for their total and 10 for the order.
+// The south sells one more chair at each of the given seconds.
+pub fn two_regions(workers: Int, budget_rows: Int, corrected_at: [Int] = []) -> Text {
+  revisions = List.filled_by(corrected_at.size, number => {
+    changes = "\{ \"sales\": [[\"south\", \"chair\", {6 + number}]] }"
+    "\{ \"at_seconds\": {corrected_at[number]}, \"changes\": {changes} }"
+  })
+
+  """
+    \{ "workers": {workers}, "budget_rows": {budget_rows},
+      "inputs": [
+        \{ "name": "sales", "columns": ["region", "product"], "split_by": ["region"],
+          "rows": [["north", "chair", 7], ["south", "chair", 5]] }],
+      "steps": [
+        \{ "name": "regional", "seconds": 100, "op": "scale", "of": "sales", "times": 2 },
+        \{ "name": "national", "seconds": 300, "op": "total", "of": "regional", "by": ["product"] },
+        \{ "name": "order", "seconds": 10, "op": "scale", "of": "national" }],
+      "revisions": [{revisions.join(", ")}] }
+    """
+}
+
 // Every machine may crash or be cut off, even all at once, but the first always comes back.
 pub fn make_faults(
   seed: Int,
