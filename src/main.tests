@@ -1,6 +1,7 @@
 // These tests run the real main on a simulated machine.
 import server/scenarios { CommandResult, run_command }
-import ./samples { chairs, two_regions }
+import ./model
+import ./samples { chairs, make_faults, two_regions }
 
 fn with_plan(source: Str, scene: fn()) {
   scenarios.run(main, autostart: false, files: [("plan", source)], scene)
@@ -256,4 +257,69 @@ test "no difference is given if the run with no copies gives up" with scenarios 
     expect run_command("plan --crash 1@505+10 --crash 1@600 --delay 0")
       == CommandResult { stdout: expected }
   })
+}
+
+fn options_for(faults: Faults) -> Text {
+  network = faults.network
+  var options = "--loss {network.loss_percent} --delay {network.max_delay_ms} --seed {network.seed}"
+  for crash in faults.crashes { options += " --crash {crash}" }
+  for cut in network.cuts { options += " --cut {cut}" }
+  options
+}
+
+// Returns the time that's printed after these words, if they're there.
+fn time_after(words: Str, output: Str) -> Text? {
+  (_, rest) = output.cut_text(words)
+  (try (try rest).words().first()).trim_chars(ascii_set(".,"))
+}
+
+fn computing_time(output: Str) -> Duration {
+  time = time_after("Workers computed for", output) else panic("no computing time is given")
+  var seconds = 0
+  for part in time.split(':') {
+    seconds = seconds * 60 + (part.to_int() else panic("not a time"))
+  }
+
+  1s * seconds
+}
+
+// Works out a report's last line from the rest of it, and from that of a run with no copies.
+fn comparison(asked: CommandResult, bare: CommandResult) -> Text {
+  (words, verb) = if bare.exit_code == 0 { ("Finished", "finish") } else { ("Gave up", "give up") }
+  end = time_after("{words} at", bare.stdout) else panic("no end is given")
+  computed = computing_time(bare.stdout)
+  line = "With no copies, they compute for {report.clock(computed)} and {verb} at {end}."
+  if asked.exit_code != 0 or bare.exit_code != 0 { return line }
+
+  spared = computed - computing_time(asked.stdout)
+  effect = if spared < 0s { "cost" } else { "spared" }
+  "{line} Copies really {effect} {report.clock(spared.abs())}."
+}
+
+test "what's said of a run with no copies is what --budget 0 prints" with scenarios {
+  set_time_limit(120s)
+  var lines = List<Text>()
+  with_plan("", () => {
+    for seed in 0..150 {
+      case = model.make_case(seed)
+      scenarios.write_file("plan", case.source)
+
+      // Losing the first worker for good makes some of the runs give up.
+      workers = 1 + seed % 4
+      var faults = make_faults(seed, workers)
+      if seed % 3 == 0 {
+        faults.crashes.push(Outage { machine: 1, start: u32(seed * 3) })
+      }
+
+      command = "plan --workers {workers} {options_for(faults)}"
+      asked = run_command("{command} --budget {1 + seed % 15}")
+      line = comparison(asked, run_command("{command} --budget 0"))
+      expect asked.stdout.ends_with(" in all.\n{line}\n")
+      lines.push(line)
+    }
+  })
+
+  for words in ["really spared 0:00:00", "really spared 0:01", "really cost", "give up"] {
+    expect lines.any(line => line.contains(words))
+  }
 }
