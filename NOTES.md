@@ -6,12 +6,6 @@
 - Do original inputs count against the storage budget? Here they don't, since they can never be
   dropped. The budget is for copies of intermediate pieces.
 - Can durable storage disappear too? Here it can't. The coordinator, which keeps it, never crashes.
-- Has a copy spared its whole cost if the rebuilding would have been cut short, by a second crash or
-  by a worker that comes back with the piece? Here it has, as soon as it's read. So even after one
-  short cut, the time spared can be far more than the extra computing of a run with `--budget 0`.
-  The furniture plan with `--cut 1@1800+40` reports 0:11:50 spared, yet with no copies it starts
-  only 0:04:00 of rebuilding and finishes just as soon. The report could also give the real
-  difference, from a third run, though not for each copy.
 - Should the vault keep copies for revisions that haven't come yet? Here it thinks only of the
   forecasts in progress, so a larger budget can do worse. If all of the furniture plan's workers
   crash at second 1000, recomputing takes 0:12:40 with a budget of 3, and 0:22:40 with 6 or 0.
@@ -28,13 +22,16 @@
 4. Durable copies never take more than my budget.
 5. My original inputs are never dropped to make room.
 6. As long as one worker stays up and in touch, I get my forecast. If none does, I'm told so.
-7. The time that copies are said to have spared is work that recovery would have needed without
-   them, as things stood when each was read.
+7. The time that each copy is credited with is work that recovery would have needed with no copies,
+   as things stood when it was read.
+8. What the report says of a run with no copies is exactly what I get by running it with
+   `--budget 0`.
 
 ## Other rules
 - "Time spared" is workers' computing time, and not how much sooner the forecast came. Transfers
   aren't counted. An ancestor that two copies share is credited to the one that's read first, and a
   piece that gets built after all loses its credit, unless its reader has been lost by then.
+- A copy is credited in full when it's read, even if the rebuilding would have been cut short.
 - A copy's reader counts as having the pieces that it was spared, whenever it's a member, even after
   being cut off. So no copy is credited with those again, or with what only they would have needed.
 - A read isn't counted or credited if a later round has already begun without its reader, though
@@ -56,4 +53,7 @@
 - Quantities are never negative. One that passes 2^63 - 1 ends the run with an error and no report.
 - A revision can't remove a row, but can set it to 0. Revisions have to be listed in order of time.
 - The undisturbed run has the same workers and budget, and the default delay and seed.
+- "Workers computed for" counts a worker that's cut off, and a piece that's cut short until the
+  crash or the end of the run. The sum is rounded to the nearest second, with a half going up. Times
+  of events, such as the end of a run, are rounded down.
 - Of two copies that stand for the same work per row, the older one is evicted first.

@@ -28,10 +28,29 @@ event, and its report ends like this:
     total                             0:00:10
 
     Finished at 0:19:20. An undisturbed run gives the same figures at 0:19:20.
+    Workers computed for 0:07:15 in all.
+    With no copies, they compute for 0:08:55 and finish at 0:19:20. Copies really spared 0:01:40.
 
 `r1` is the revision in which a piece first appears. `--help` lists the other options. The exit code
 is 1 if a forecast couldn't be finished, 2 for a mistake in the options or the plan, and 3 if output
 was lost.
+
+## Choosing a budget
+The report gives two times spared. **Choose a budget by "Copies really spared",** in its last line.
+
+- The table's `spared` column is a credit. When a copy is read, it's credited in full with the
+  rebuilding that would have been needed just then. Use it to see which copies recovery relied on.
+- "Copies really spared" is measured. The same command is run again with `--budget 0`, and this
+  run's computing time is taken from that one's. It reads "Copies really cost" if this run computed
+  for longer. It's left out if either run gives up, and so is its whole line if the budget is 0.
+
+They differ when the rebuilding would have been cut short, by another crash or by a worker that
+comes back with the piece. A copy can also let a worker press on with a piece that a cut-off one is
+still computing, which only the measured time counts. The furniture plan with `--cut 1@1800+40`
+credits its copies with 0:11:50, and they really spare about ten seconds.
+
+Try several budgets under the faults that you expect, since a larger one can do worse. Try several
+seeds too: the two runs send different messages, so one seed doesn't lose or delay the same ones.
 
 ## Writing a plan
 A plan is JSON, and [examples/chairs.json](examples/chairs.json) is a short one to start from.

@@ -4,9 +4,9 @@ import io
 import system
 import ./network { Conditions, LossPercent, Outage }
 import ./plan { Invalid, Plan, WorkerCount }
-import ./report
+import ./report { Runs }
 import ./simulation { Faults }
-import ./splitting
+import ./splitting { Project }
 import ./timeline
 
 // Computes a forecast on simulated workers, and reports what their saved copies spared.
@@ -58,25 +58,35 @@ fn faults_for(options: Options, workers: WorkerCount) -> Faults {
   Faults { crashes: options.crash, network: conditions }
 }
 
+fn simulate_all(chosen: Plan, project: Project, faults: Faults) -> Runs {
+  Runs {
+    asked: simulation.run(chosen, project, faults),
+    undisturbed: simulation.run(chosen, project, Faults {}),
+    without_copies: if chosen.budget_rows > 0 {
+      simulation.run(Plan { ..chosen, budget_rows: 0 }, project, faults)
+    } else {
+      none
+    },
+  }
+}
+
 fn run(options: Options) {
   chosen = load_plan(options)
   faults = faults_for(options, chosen.workers)
   project = splitting.split(chosen)
-  (outcome, undisturbed) = {
-    (simulation.run(chosen, project, faults), simulation.run(chosen, project, Faults {}))
-  } catch e {
+  runs = simulate_all(chosen, project, faults) catch e {
     fail Failure.no_forecast("a figure in {e.piece} is too large")
   }
 
   var output = ""
   if options.timeline {
-    output += timeline.timeline(project.lineage, outcome.journal) + "\n"
+    output += timeline.timeline(project.lineage, runs.asked.journal) + "\n"
   }
 
-  output += report.report(chosen, project, outcome, undisturbed)
+  output += report.report(chosen, project, runs)
   io.write_stdout(output) catch e { fail Failure.write_failed("the output is incomplete: {e}") }
 
-  if not outcome.is_complete() {
+  if not runs.asked.is_complete() {
     fail Failure.no_forecast("every worker was lost before the forecast was finished")
   }
 }

@@ -32,6 +32,8 @@ test "the report has each forecast, what each copy spared and what was recompute
     total                             0:00:10
 
     Finished at 0:19:20. An undisturbed run gives the same figures at 0:19:20.
+    Workers computed for 0:07:15 in all.
+    With no copies, they compute for 0:08:55 and finish at 0:19:20. Copies really spared 0:01:40.
 
     """
 

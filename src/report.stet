@@ -8,12 +8,19 @@ import ./savings
 import ./simulation { Outcome }
 import ./splitting { Project, Release }
 
-// `undisturbed` is a run of the same plan with no faults.
-pub fn report(plan: Plan, project: Project, outcome: Outcome, undisturbed: Outcome) -> Text {
+// The run that was asked for, and those that it's compared with.
+pub data Runs {
+  asked: Outcome,
+  undisturbed: Outcome,      // with no faults
+  without_copies: Outcome?,  // with the same faults, or none if the budget is 0 already
+}
+
+pub fn report(plan: Plan, project: Project, runs: Runs) -> Text {
+  outcome = runs.asked
   var sections = List.filled_by(outcome.forecasts.size, at => forecast(plan, project, outcome, at))
   sections.push(copies(plan, project.lineage, outcome.journal))
   sections.push(recovery(project.lineage, outcome.journal))
-  sections.push(verdict(outcome, undisturbed))
+  sections.push(verdict(outcome, runs.undisturbed) + computing(outcome, runs.without_copies))
   sections.join("\n")
 }
 
@@ -101,3 +108,22 @@ fn verdict(outcome: Outcome, undisturbed: Outcome) -> Text {
   "Finished at {clock(outcome.ended_at)}. "
     + "An undisturbed run gives the same figures at {clock(undisturbed.ended_at)}.\n"
 }
+
+fn computing(outcome: Outcome, without_copies: Outcome?) -> Text {
+  seconds = nearest_second(outcome.computing_time())
+  var text = "Workers computed for {work(seconds)} in all.\n"
+  other = without_copies else return text
+
+  other_seconds = nearest_second(other.computing_time())
+  ending = if other.is_complete() { "finish" } else { "give up" }
+  text += "With no copies, they compute for {work(other_seconds)} "
+    + "and {ending} at {clock(other.ended_at)}."
+  if outcome.is_complete() and other.is_complete() {
+    spared = other_seconds - seconds
+    text += " Copies really {if spared < 0 { "cost" } else { "spared" }} {work(spared.abs())}."
+  }
+
+  text + "\n"
+}
+
+fn nearest_second(time: Duration) -> Int { (time + 500ms).seconds() }

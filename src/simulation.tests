@@ -171,10 +171,13 @@ fn Simulation.check_worst_case(self) {
 // Checks the rules after every step of a run.
 fn audited_run(sample: Plan, faults: Faults) -> Outcome {
   var simulation = Simulation.new(sample, splitting.split(sample), faults)
-  var members = List<WorkerId>()
+  var members = List<WorkerId>(), computing_time = 0s
   while not simulation.is_over() {
     first_new = simulation.journal.size
+    since = simulation.now
+    busy_count = simulation.machines.count((_, machine) => machine.worker?.job is not none)
     simulation.step()
+    computing_time += (simulation.now - since) * busy_count
     expect simulation.now < 100h
 
     vault = simulation.coordinator.vault
@@ -197,7 +200,9 @@ fn audited_run(sample: Plan, faults: Faults) -> Outcome {
     }
   }
 
-  simulation.outcome()
+  outcome = simulation.outcome()
+  expect outcome.computing_time() == computing_time
+  outcome
 }
 
 fn check_case(seed: Int) {
