@@ -6,6 +6,7 @@ import ./recovery
 import ./samples { chairs, computed_seconds, make_faults }
 import ./savings
 import ./splitting
+import ./vault { Vault }
 import ./worker { TooLarge }
 
 fn run_chairs(faults: Faults, budget_rows: Size = 2, source: Str = chairs) -> Outcome {
@@ -168,6 +169,34 @@ fn Simulation.check_worst_case(self) {
   expect @coordinator.vault.copies.all((id, _) => worst_case.relies_on(id) == is_parent[id])
 }
 
+// Goes by the plan's revisions and the delivered results, and not by the coordinator's own account.
+fn Simulation.is_outdated(self, id: PieceId) -> Bool {
+  piece = @lineage.pieces[id]
+  arrived = @releases[..@coordinator.releases_published]
+  for revision, release in arrived {
+    if not piece.first_revision <= revision <= piece.last_revision { continue }
+    is_finished = release.results.all(result => @coordinator.results.has(result))
+    if revision == arrived.size - 1 or not is_finished { return false }
+  }
+
+  true
+}
+
+// Checks a step that began with the vault as it is in `before`, and wrote these entries.
+fn Simulation.check_evictions(self, before: Vault, entries: [Entry]) {
+  vault = @coordinator.vault
+  expect vault.copies.keys().filter(id => @is_outdated(id)) == []
+
+  gone = before.copies.filter((id, _) => not vault.copies.has(id))
+  expect entries.count(entry => entry.event is :evicted(_)) == gone.size
+  for id, saved in gone {
+    expect entries.any(entry => entry.event == :evicted(id))
+    made_room =
+      entries.any(entry => entry.event is :saved(_, _)) and saved.size() > vault.free_rows()
+    expect @is_outdated(id) or made_room
+  }
+}
+
 // Checks the rules after every step of a run.
 fn audited_run(sample: Plan, faults: Faults) -> Outcome {
   var simulation = Simulation.new(sample, splitting.split(sample), faults)
@@ -175,6 +204,7 @@ fn audited_run(sample: Plan, faults: Faults) -> Outcome {
   while not simulation.is_over() {
     first_new = simulation.journal.size
     since = simulation.now
+    vault_before = simulation.coordinator.vault
     busy_count = simulation.machines.count((_, machine) => machine.worker?.job is not none)
     simulation.step()
     computing_time += (simulation.now - since) * busy_count
@@ -186,6 +216,7 @@ fn audited_run(sample: Plan, faults: Faults) -> Outcome {
       expect release.originals.all((id, _) => vault.originals.has(id))
     }
 
+    simulation.check_evictions(vault_before, simulation.journal[first_new..])
     if simulation.journal.size > first_new { simulation.check_worst_case() }
     for entry in simulation.journal[first_new..] {
       if entry.event is :round_began(_, census) {
