@@ -26,6 +26,9 @@
    as things stood when it was read.
 8. What the report says of a run with no copies is exactly what I get by running it with
    `--budget 0`.
+9. The vault never keeps an outdated copy, and evicts any other copy only to make room. A piece is
+   outdated when it belongs neither to the latest revision that has arrived, nor to an earlier one
+   whose forecast is unfinished.
 
 ## Other rules
 - "Time spared" is workers' computing time, and not how much sooner the forecast came. Transfers

@@ -82,6 +82,10 @@ A worker offers a copy of a piece that's slower to rebuild than to write and rea
 takes it only if the exchange shortens recovery from the loss of every worker
 ([src/copies.stet](src/copies.stet)). That's a rule of thumb, and a larger budget can even do worse.
 
+A piece is outdated when it belongs neither to the latest revision that has arrived, nor to an
+earlier one whose forecast is unfinished ([src/revisions.stet](src/revisions.stet)). Its copy is
+evicted at that moment, and an offer of it is declined even if it fits.
+
 A plan with 4,000 pieces runs in under a second, one with 80,000 in about two, and one with 200,000
 in about ten. Simulated time costs too: a year takes 20 seconds with 3 workers, and two minutes with
 16.
@@ -91,10 +95,14 @@ in about ten. Simulated time costs too: a year takes 20 seconds with 3 workers, 
 - **Budget.** The vault's copies never have more rows than its budget, and it never drops or changes
   an original input. It's never asked to save a copy that doesn't fit, or to evict one that it lacks.
   That it's given the plan's budget and every input is only tested.
-- **Eviction.** The copies chosen to give way to a new one are all in the vault, and none is named
-  twice. They free enough rows, and wouldn't if any one of them stayed. If the new copy fits already,
-  the choice is to keep it and evict nothing. Whether an exchange is worth making, which copies go
-  first, and that the coordinator does just what was chosen, is only tested.
+- **Outdated copies.** The vault never keeps one, going by the coordinator's count of the pieces
+  that each revision's forecast still lacks. That this count is right, and that the timeline shows
+  each eviction, is only tested.
+- **Eviction.** Any other copy is evicted only as a new one is saved, and couldn't have stayed
+  beside it. The copies chosen to give way to a new one are all in the vault, and none is named
+  twice. They free enough rows, and wouldn't if any one of them stayed. If the new copy fits
+  already, the choice is to keep it and evict nothing. Whether an exchange is worth making, which
+  copies go first, and that the coordinator does just what was chosen, is only tested.
 - **Recovery.** Given a round's census, each missing piece that an unfinished result needs is in
   exactly one worker's orders, once, and no other piece is in any. That the census is true, that the
   orders say where to get each parent, and that the workers follow them, is only tested.

@@ -6,6 +6,7 @@ import ./lineage { Lineage, PieceId }
 import ./protocol {
   Address, Census, Envelope, Heartbeat, Inventory, Lease, Message, Progress, WorkerId,
 }
+import ./revisions { Revisions }
 import ./splitting { Release }
 import ./tables { Rows }
 import ./vault { SavedCopy, Vault }
@@ -26,7 +27,7 @@ pub type Coordinator {
   pub readonly vault: Vault,
   pub readonly results: Map<PieceId, Frozen<Rows>> = Map(),
   pub readonly unfinished: Set<PieceId> = Set(),
-  pub readonly releases_published: Size = 0,
+  pub readonly revisions: Revisions,
   pub readonly worst_case: WorstCase,
   roster: Map<Size, Member>,  // by machine
   round: Size = 0,
@@ -34,6 +35,18 @@ pub type Coordinator {
   shared_flags: Frozen<List<Bool>>? = none,  // which pieces are durable, or none after a change
   outbox: Outbox = Outbox {},
 }
+  // The vault never keeps an outdated copy.
+  claim every id, _ in @vault.copies { @revisions.can_use(id) }
+
+  // Any other copy is evicted only for a new one, and couldn't have stayed beside it.
+  claim every method {
+    every id, saved in old @vault.copies {
+      @vault.copies.has(id)
+        or not @revisions.can_use(id)
+        or (saved.size() > @vault.free_rows()
+          and any added, _ in @vault.copies { not (old @vault.copies).has(added) })
+    }
+  }
 
 pub fn Coordinator.new(
   lineage: Frozen<Lineage>,
@@ -41,7 +54,12 @@ pub fn Coordinator.new(
   workers: [WorkerId],
 ) -> Coordinator {
   roster = Map.of(workers, worker => (worker.machine, Member { worker, last_heard: 0s }))
-  Coordinator { vault: Vault.new(budget_rows), worst_case: WorstCase.new(lineage), roster }
+  Coordinator {
+    vault: Vault.new(budget_rows),
+    revisions: Revisions.new(lineage),
+    worst_case: WorstCase.new(lineage),
+    roster,
+  }
 }
 
 pub fn Coordinator.take_outbox(edit self) -> Outbox { replace(edit @outbox, Outbox {}) }
@@ -56,8 +74,9 @@ pub fn Coordinator.publish(edit self, release: Release) {
     if not @results.has(id) and @unfinished.add(id) { @worst_case.want(id) }
   }
 
-  @outbox.events.push(:published(@releases_published))
-  @releases_published += 1
+  @outbox.events.push(:published(@revisions.arrived()))
+  @revisions.add(release.results.count(id => @unfinished.has(id)))
+  for id in @vault.evict_outdated(@revisions) { @note_eviction(id) }
   @call_round()
 }
 
@@ -153,11 +172,14 @@ fn Coordinator.take_census(edit self, now: Duration) {
   for worker in @members() { @send(worker, :census(census)) }
 }
 
-// A copy may have been evicted since the census. Then it's missing, and takes a new round.
+// A copy may have been evicted since the census. Then it's missing, and takes a new round, unless
+// it's outdated and the request is only a late repeat.
 fn Coordinator.serve(edit self, worker: WorkerId, ids: [PieceId]) {
   for id in ids {
-    rows = @vault.get(id) else return @call_round()
-    @send(worker, :piece(id, rows))
+    match @vault.get(id) {
+      some(rows) => @send(worker, :piece(id, rows))
+      none => if not @revisions.is_outdated(id) { return @call_round() }
+    }
   }
 }
 
@@ -166,11 +188,15 @@ fn Coordinator.accept_result(edit self, id: PieceId, rows: Frozen<Rows>) {
   @results[id] = rows
   @set_durable(id, true)
   @outbox.events.push(:delivered(id))
+  if @revisions.deliver(id) {
+    for other in @vault.evict_outdated(@revisions) { @note_eviction(other) }
+  }
 }
 
 fn Coordinator.consider_offer(edit self, id: PieceId, offered: SavedCopy) {
   proved require not @vault.copies.has(id)
 
+  if @revisions.is_outdated(id) { return @outbox.events.push(:declined(id)) }
   evicted = copies.make_room(@vault, edit @worst_case, id, offered)
     else return @outbox.events.push(:declined(id))
   spec full = @vault
@@ -179,18 +205,23 @@ fn Coordinator.consider_offer(edit self, id: PieceId, offered: SavedCopy) {
       identical(@vault.copies.get(evicted[later]), full.copies.get(evicted[later]))
     }
 
+    invariant every kept, _ in full.copies { @vault.copies.has(kept) or evicted[..at].has(kept) }
     invariant @vault.used_rows == full.used_rows - full.rows_of(evicted[..at])
     invariant @vault.budget_rows == full.budget_rows
     invariant not @vault.copies.has(id)
 
     @vault.evict(other)
-    @set_durable(other, false)
-    @outbox.events.push(:evicted(other))
+    @note_eviction(other)
   }
 
   @vault.save(id, offered)
   @set_durable(id, true)
   @outbox.events.push(:saved(id, offered.size()))
+}
+
+fn Coordinator.note_eviction(edit self, id: PieceId) {
+  @set_durable(id, false)
+  @outbox.events.push(:evicted(id))
 }
 
 fn Coordinator.set_durable(edit self, id: PieceId, is_durable: Bool) {

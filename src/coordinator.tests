@@ -1,4 +1,7 @@
-import ./samples { ann, bob, chairs_project, north_parts, north_total, order, rows_of_size }
+import ./journal { Event }
+import ./samples {
+  ann, bob, chairs_project, north_parts, north_total, order, rows_of_size, south_total,
+}
 
 // Returns a coordinator that has called round 1, with room for one row.
 fn new_coordinator() -> Coordinator {
@@ -101,4 +104,40 @@ test "asking for an evicted copy starts a new round" {
     == [:evicted(north_total), :saved(north_parts, 1)]
   expect coordinator.hear(3s, bob, 1, :fetch([north_total])).envelopes.map(each => each.round)
     == [2, 2]
+}
+
+// Publishes the correction to the south's sales, and returns the events. Round 2 then begins.
+fn Coordinator.correct(edit self) -> List<Event> {
+  @publish(chairs_project().releases[1])
+  events = @take_outbox().events
+  for worker in [ann, bob] { _ = @hear_inventory(1s, worker, 2) }
+  events
+}
+
+fn Coordinator.finish_first_forecast(edit self) -> List<Event> {
+  @hear(1s, ann, 1, :piece(order, rows_of_size(2))).events
+}
+
+test "a finished forecast's copy is evicted when a correction arrives" {
+  var coordinator = working_coordinator()
+  _ = coordinator.hear(1s, ann, 1, offer(south_total))
+  expect coordinator.finish_first_forecast() == [:delivered(order)]
+  expect coordinator.correct() == [:published(1), :evicted(south_total)]
+}
+
+test "a corrected piece's copy is evicted when its forecast is finished" {
+  var coordinator = working_coordinator()
+  _ = coordinator.hear(1s, ann, 1, offer(south_total))
+  expect coordinator.correct() == [:published(1)]
+  expect coordinator.finish_first_forecast() == [:delivered(order), :evicted(south_total)]
+}
+
+test "an outdated piece is declined though it fits, and a late request for it starts no round" {
+  var coordinator = working_coordinator()
+  _ = coordinator.finish_first_forecast()
+  _ = coordinator.correct()
+  outbox = coordinator.hear(2s, ann, 2, offer(south_total))
+  expect outbox.events == [:declined(south_total)]
+  expect outbox.envelopes.map(each => each.message) == [:offer_settled(south_total)]
+  expect coordinator.hear(3s, bob, 2, :fetch([south_total])) == Outbox {}
 }

@@ -44,14 +44,14 @@ test "the report has each forecast, what each copy spared and what was recompute
 
 test "the totals add up every copy and every recomputed piece" with scenarios {
   expected = """
-    piece               rows  now   reads   spared
-    regional[south] r1     1  kept      1  0:01:40
-    regional[north] r1     1  kept      1  0:01:40
-    parts[south] r1        2  kept      0  0:00:00
-    parts[north] r1        2  kept      1  0:01:50
-    regional[south] r2     1  kept      0  0:00:00
-    parts[south] r2        2  kept      0  0:00:00
-    total                  9  kept         0:05:10
+    piece               rows  now      reads   spared
+    regional[south] r1     1  evicted      1  0:01:40
+    regional[north] r1     1  kept         1  0:01:40
+    parts[south] r1        2  evicted      0  0:00:00
+    parts[north] r1        2  kept         1  0:01:50
+    regional[south] r2     1  kept         0  0:00:00
+    parts[south] r2        2  kept         0  0:00:00
+    total                  6  kept            0:05:10
 
     Recomputed after 4 crashes and 0 lost transfers
     piece            worker  started     cost

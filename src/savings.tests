@@ -40,7 +40,7 @@ test "a copy is credited with its ancestors, and not the copy behind it" {
 test "a copy earns credit for each crash that it makes up for" {
   crashes = all_crash(2, 105) + all_crash(2, 112)
   expect totals(roomy_chairs(), crashes).accounts[south_total]
-    == CopyAccount { rows: 1, reads: 2, spared_seconds: 200 }
+    == CopyAccount { rows: 1, is_kept: false, reads: 2, spared_seconds: 200 }
 }
 
 // A chain of steps, whose last two are done again when the stock is corrected.

@@ -98,7 +98,7 @@ fn Simulation.new(plan: Plan, project: Project, faults: Faults) -> Simulation {
 }
 
 fn Simulation.is_over(self) -> Bool {
-  @coordinator.releases_published == @releases.size
+  @coordinator.revisions.arrived() == @releases.size
     and (@coordinator.unfinished.is_empty() or @is_hopeless())
 }
 

@@ -172,7 +172,7 @@ fn Simulation.check_worst_case(self) {
 // Goes by the plan's revisions and the delivered results, and not by the coordinator's own account.
 fn Simulation.is_outdated(self, id: PieceId) -> Bool {
   piece = @lineage.pieces[id]
-  arrived = @releases[..@coordinator.releases_published]
+  arrived = @releases[..@coordinator.revisions.arrived()]
   for revision, release in arrived {
     if not piece.first_revision <= revision <= piece.last_revision { continue }
     is_finished = release.results.all(result => @coordinator.results.has(result))
@@ -212,7 +212,7 @@ fn audited_run(sample: Plan, faults: Faults) -> Outcome {
 
     vault = simulation.coordinator.vault
     expect vault.copies.values().sum(saved => saved.rows.value.size) <= sample.budget_rows
-    for release in simulation.releases[..simulation.coordinator.releases_published] {
+    for release in simulation.releases[..simulation.coordinator.revisions.arrived()] {
       expect release.originals.all((id, _) => vault.originals.has(id))
     }
 

@@ -1,5 +1,6 @@
 // Durable storage. Originals are kept apart from copies, and only copies count against the budget.
 import ./lineage { PieceId }
+import ./revisions { Revisions }
 import ./tables { Rows }
 
 // `rebuild_seconds` is what its worker reckoned that it would take to recreate the piece.
@@ -62,6 +63,22 @@ pub fn Vault.evict(edit self, id: PieceId) {
   _ = @by_value.remove(@by_value.find(id) else panic("every copy has a rank"))
   @used_rows -= @copies[id].size()
   @copies.swap_remove(id)
+}
+
+// Returns the copies that it evicted. A revision can outdate every copy at once, so this takes one
+// pass, where `evict` would take one for each.
+pub fn Vault.evict_outdated(edit self, revisions: Revisions) -> List<PieceId> {
+  claim every id: PieceId {
+    @copies.has(id) == ((old @copies).has(id) and revisions.can_use(id))
+  }
+
+  outdated = @by_value.filter(id => revisions.is_outdated(id))
+  @by_value.retain(id => not revisions.is_outdated(id))
+  @copies.retain((id, _) => not revisions.is_outdated(id))
+  prove @by_value.all_distinct(id => id)
+  prove every id: PieceId { @by_value.has(id) == @copies.has(id) }
+  @used_rows = @copies.values().sum(saved => saved.size())
+  outdated.sorted()
 }
 
 pub fn Vault.get(self, id: PieceId) -> Frozen<Rows>? {
