@@ -366,6 +366,43 @@ test "a revision evicts outdated copies even with no workers left" with scenario
   })
 }
 
+test "when two workers compute a piece, the forecast waits only for the first" with scenarios {
+  expected = """
+    Forecast order, revision 1, ready at 0:06:50
+    product  quantity
+    chair          24
+
+    Copies, with a budget of 3 rows
+    piece               rows  now   reads   spared
+    regional[north] r1     1  kept      1  0:01:40
+    regional[south] r1     1  kept      0  0:00:00
+    national r1            1  kept      0  0:00:00
+    total                  3  kept         0:01:40
+
+    Recomputed after 0 crashes and 0 lost transfers
+    piece        worker  started     cost
+    national r1       2  0:02:55  0:05:00
+    total                         0:05:00
+
+    Finished at 0:06:50. An undisturbed run gives the same figures at 0:06:50.
+    Workers computed for 0:12:25 in all.
+    With no copies, they compute for 0:10:10 and finish at 0:06:50. Copies really cost 0:02:15.
+
+    """
+
+  with_plan(two_regions(workers: 2, budget_rows: 3), () => {
+    expect run_command("plan --cut 1@150+40 --delay 0") == CommandResult { stdout: expected }
+  })
+}
+
+// Worker 1 saves the national total at 0:06:40 and then loses it. Worker 2's is due at 0:07:55.
+test "a forecast doesn't wait for a worker to compute what the vault has" with scenarios {
+  with_plan(two_regions(workers: 2, budget_rows: 3), () => {
+    output = run_command("plan --cut 1@150+40 --crash 1@405+5 --delay 0").stdout
+    expect output.lines()[0] == "Forecast order, revision 1, ready at 0:07:00"
+  })
+}
+
 fn options_for(faults: Faults) -> Text {
   network = faults.network
   var options = "--loss {network.loss_percent} --delay {network.max_delay_ms} --seed {network.seed}"
