@@ -95,3 +95,73 @@ test "each parent and each result comes from a node that has it, or is to build 
     }
   }
 }
+
+// Gives most members the same job, each due at its own time. The vault may have the piece too.
+fn with_repeated_job(seed: Int, lineage: Lineage, take census: Census) -> Census {
+  piece = census.members.filter_map(member => member.job?.piece).first() else return census
+  var rng = random.stream(seed, 1)
+  for edit member in census.members {
+    if rng.chance(0.7) { member.job = Job { piece, done_at: 1s * rng.below(60) } }
+  }
+
+  if not lineage.is_result(piece) and rng.chance(0.3) {
+    census.progress.edit_value(progress => progress.is_durable[piece] = true)
+  }
+
+  census
+}
+
+// For each piece, when each node has it or is due to.
+fn arrivals_in(census: Census) -> List<Map<Address, Duration>> {
+  var arrivals = List.filled(census.progress.is_durable.size, Map<Address, Duration>())
+  for id, is_durable in census.progress.is_durable {
+    if is_durable { arrivals[id][:coordinator] = 0s }
+  }
+
+  for member in census.members {
+    if member.job is some(job) { arrivals[job.piece][:worker(member.worker)] = job.done_at }
+    for id in member.held { arrivals[id][:worker(member.worker)] = 0s }
+  }
+
+  arrivals
+}
+
+fn earliest(times: [Duration]) -> Duration { times.min() else panic("no node has the piece") }
+
+// Plays out every member's orders, with transfers that take no time. Returns true if a piece
+// starts, or a result is sent, later than it could with another builder or source.
+fn waits_needlessly(lineage: Lineage, census: Census) -> Bool {
+  nodes = census.members.map(member => Address.worker(member.worker))
+  shares = census.members.map(member => orders_for(member.worker, lineage, census))
+  var free_at = census.members.map(member => member.job?.done_at else 0s)
+  var arrivals = arrivals_in(census)
+  for id, piece in lineage.pieces {
+    builder = shares.find_where(share => share.to_build.has(id)) else continue
+    var start = free_at[builder], best_start = earliest(free_at)
+    for parent in piece.parents {
+      sender = shares[builder].to_fetch.get(parent) else nodes[builder]
+      start = max(start, arrivals[parent][sender])
+      best_start = max(best_start, earliest(arrivals[parent].values()))
+    }
+
+    if start > best_start { return true }
+    free_at[builder] = start + Duration.from_seconds(piece.seconds)
+    arrivals[id][nodes[builder]] = free_at[builder]
+  }
+
+  census.progress.unfinished.any(id => {
+    sender = shares.find_where(share => share.to_send.has(id)) else panic("a result has no sender")
+    arrivals[id][nodes[sender]] > earliest(arrivals[id].values())
+  })
+}
+
+test "no piece or result waits for a node, if another could supply it sooner" {
+  var late_seeds = List<Int>()
+  for seed in 0..1000 {
+    project = splitting.split(plan.parse(model.make_case(seed).source))
+    census = with_repeated_job(seed, project.lineage, make_census(seed, project))
+    if waits_needlessly(project.lineage, census) { late_seeds.push(seed) }
+  }
+
+  expect late_seeds == []
+}
