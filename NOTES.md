@@ -49,7 +49,9 @@
 - A transfer carries on through a revision or a change of members, if its receiver still needs the
   piece from that sender.
 - A piece goes to the worker that could start it first, then to the one with most of its parents,
-  and then to the one that has crashed least.
+  and then to the one that has crashed least. Transfer times aren't counted in this.
+- If several workers are computing a piece, it's taken from the first to finish, and the others still
+  carry on. If the vault has a copy, that's read in place of waiting for another worker to finish.
 - Workers have unlimited memory, and compute one piece at a time.
 - The pieces of a forecast are delivered, and take none of the budget. An empty piece takes one row.
 - A step that the forecast doesn't depend on is never computed.

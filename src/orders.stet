@@ -68,8 +68,9 @@ pub fn orders_for(worker: WorkerId, lineage: Lineage, census: Census) -> Orders 
     builder = source(census, placements[id])
     if builder == me { orders.to_build.push(id) }
     for parent in piece.parents {
-      holder = source(census, placements[parent])
+      var holder = source(census, placements[parent])
       if holder == builder { continue }
+      if is_sooner_from_vault(census, parent, placements[parent]) { holder = :coordinator }
       if builder == me { orders.to_fetch[parent] = holder }
       if holder == me {
         orders.to_send.get_or_insert(parent, []).push_unique(builder)
@@ -109,12 +110,18 @@ fn schedule_for(lineage: Lineage, census: Census) -> Schedule {
   Schedule { is_missing, placements }
 }
 
-// The vault is the source only of what no worker has.
+// A piece that's placed on no worker comes from the vault.
 fn source(census: Census, placement: Placement?) -> Address {
   if placement is some(place) { :worker(census.members[place.member].worker) } else { :coordinator }
 }
 
-// A piece that's still being computed isn't missing. Originals are always read from the vault.
+// The vault has the piece, and the worker that it's placed on is still computing it.
+fn is_sooner_from_vault(census: Census, id: PieceId, placement: Placement?) -> Bool {
+  census.progress.is_durable[id] and placement is some(place) and place.ready_at > census.taken_at
+}
+
+// A piece that's still being computed isn't missing. After a cut, several members may be computing
+// it, and it's placed on the first to finish. Originals are always read from the vault.
 fn place_survivors(lineage: Lineage, census: Census) -> List<Placement?> {
   claim result.size == lineage.pieces.size
   claim every id, placement in result {
@@ -127,9 +134,9 @@ fn place_survivors(lineage: Lineage, census: Census) -> List<Placement?> {
       (placement is not none) == any done in census.members[..member] { done.job?.piece == id }
     }
 
-    if inventory.job is some(job) {
-      placements[job.piece] = Placement { member, ready_at: job.done_at }
-    }
+    job = inventory.job else continue
+    if placements[job.piece] is some(other) and other.ready_at < job.done_at { continue }
+    placements[job.piece] = Placement { member, ready_at: job.done_at }
   }
 
   spec in_progress = placements
@@ -181,8 +188,9 @@ fn place_missing(
     var parents_ready_at = census.taken_at, parents_held = List.filled(free_at.size, 0)
     for parent in piece.parents {
       place = placements[parent] else continue
-      parents_ready_at = max(parents_ready_at, place.ready_at)
       parents_held[place.member] += 1
+      if is_sooner_from_vault(census, parent, place) { continue }
+      parents_ready_at = max(parents_ready_at, place.ready_at)
     }
 
     ranks = List.filled_by(free_at.size, at => {

@@ -31,6 +31,12 @@ test "what's held, being computed or saved isn't built again" {
   expect orders(ann, census).to_fetch.keys() == [south_total, recipe]
 }
 
+test "a worker that's computing a piece doesn't read its copy too" {
+  job = Job { piece: north_parts, done_at: 5s }
+  census = census_of([Inventory { worker: ann, held: [south_parts], job }], copies: [north_parts])
+  expect orders(ann, census).to_build == [order] and orders(ann, census).to_fetch.is_empty()
+}
+
 test "a result that was lost on the way is only sent again" {
   census =
     census_of([Inventory { worker: ann, held: [] }, Inventory { worker: bob, held: [order] }])
@@ -82,7 +88,9 @@ test "each parent and each result comes from a node that has it, or is to build 
       for id, holder in share.to_fetch {
         if holder is :coordinator {
           expect census.progress.is_durable[id]
-          expect project.lineage.is_original(id) or not will_have.any(((_, piece)) => piece == id)
+          if project.lineage.is_original(id) { continue }
+          expect not census.members.any(member => member.held.has(id))
+          expect not shares.any((_, other) => other.to_build.has(id))
         } else {
           expect will_have.has((holder, id)) and shares[holder].to_send[id].has(node)
         }
