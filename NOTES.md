@@ -1,19 +1,12 @@
 # Notes
 
 ## Open questions
-- What should happen to a forecast in progress when an input is revised? SPEC.md doesn't say. Here
-  it's still finished, and the revision gets a forecast of its own.
-- Do original inputs count against the storage budget? Here they don't, since they can never be
-  dropped. The budget is for copies of intermediate pieces.
-- Can durable storage disappear too? Here it can't. The coordinator, which keeps it, never crashes.
-- Should the vault keep copies for revisions that haven't come yet? Here it thinks only of the
-  forecasts in progress, so a larger budget can do worse. If all of the furniture plan's workers
-  crash at second 1000, recomputing takes 0:12:40 with a budget of 3, and 0:22:40 with 6 or 0.
-- Should a slow transfer be asked for again while it's still on its way? Here it is, every five
-  seconds, and the network has room for every repeat. So `--loss` hardly delays a large piece, and
-  each lost repeat is counted, even if the first attempt arrives.
-- May idle time be skipped? Here every heartbeat is simulated, since lost ones get workers written
-  off. So a year of weekly revisions takes two minutes with 16 workers, nearly all of it idle.
+- Should a full vault hold on to copies that the latest correction didn't touch? Here it doesn't, so
+  dropping outdated copies isn't always enough. Give the furniture plan `--budget 24` and ten
+  corrections to York, 1,200 seconds apart, and crash every worker just before the last. It still
+  recomputes 0:22:40, as with no copies. The vault gives up `parts[west]` and `parts[south]` to make
+  room for `all_parts` r1 and r2, and they aren't offered again once there's room. With a budget of
+  18 it recomputes 0:02:40. Workers could instead offer such pieces again after each revision.
 
 ## Rules that must always hold
 1. My forecast has the same figures whatever crashed or got lost on the way.
@@ -31,6 +24,16 @@
    whose forecast is unfinished.
 
 ## Other rules
+- Each revision gets its own forecast. One that's in progress when an input is revised is still
+  finished.
+- Original inputs don't count against the budget.
+- The coordinator and the vault never crash.
+- The vault never acts on a revision that hasn't arrived, so a larger budget may do worse. If all of
+  the furniture plan's workers crash at second 1000, recomputing takes 0:12:40 with a budget of 3,
+  and 0:22:40 with 6 or 0.
+- A slow transfer is asked for again every five seconds while it's on its way. So `--loss` hardly
+  delays a large piece, and each lost repeat is counted, even if the first attempt arrives.
+- Idle time is simulated, with every heartbeat, since lost ones get workers written off.
 - "Time spared" is workers' computing time, and not how much sooner the forecast came. Transfers
   aren't counted. An ancestor that two copies share is credited to the one that's read first, and a
   piece that gets built after all loses its credit, unless its reader has been lost by then.
@@ -50,7 +53,7 @@
   piece from that sender.
 - A piece goes to the worker that could start it first, then to the one with most of its parents,
   and then to the one that has crashed least. Transfer times aren't counted in this.
-- If several workers are computing a piece, it's taken from the first to finish, and the others still
+- If several workers are computing a piece, it's taken from the first to finish, and the others
   carry on. If the vault has a copy, that's read in place of waiting for another worker to finish.
 - Workers have unlimited memory, and compute one piece at a time.
 - The pieces of a forecast are delivered, and take none of the budget. An empty piece takes one row.

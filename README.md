@@ -86,9 +86,10 @@ A piece is outdated when it belongs neither to the latest revision that has arri
 earlier one whose forecast is unfinished ([src/revisions.stet](src/revisions.stet)). Its copy is
 evicted at that moment, and an offer of it is declined even if it fits.
 
-A plan with 4,000 pieces runs in under a second, one with 80,000 in about two, and one with 200,000
-in about ten. Simulated time costs too: a year takes 20 seconds with 3 workers, and two minutes with
-16.
+The command simulates up to three runs: yours, an undisturbed one and one with no copies. A plan
+with 4,000 pieces takes under a second in all, one with 80,000 about three, and one with 200,000
+about 13. Simulated time costs too: a year takes 35 seconds with 3 workers, and three minutes
+with 16.
 
 ## How sure it is
 **Proved,** for calls that return. That the program never panics is only tested.
@@ -110,7 +111,7 @@ in about ten. Simulated time costs too: a year takes 20 seconds with 3 workers, 
   revision, and a piece of an input has exactly its rows as of each revision that it belongs to.
   Reading the plan, giving a piece all the parents that it needs, and computing and delivering its
   rows are only tested.
-- **Time spared.** A copy's time is the sum of the pieces that it's credited with. It's never
+- **Credits.** A copy's time is the sum of the pieces that it's credited with. It's never
   negative, and is 0 if the copy wasn't read. A piece is credited only if its round's census shows
   that it needn't be built, and would have to be with no copies. It's credited at most once in a
   round, and again only in a round that has none of the workers who still hold a credit for it.
@@ -126,9 +127,14 @@ in about ten. Simulated time costs too: a year takes 20 seconds with 3 workers, 
 - A forecast doesn't wait for revisions to stop coming, or for the other workers to stop crashing.
 - Whenever a worker starts a piece, an unfinished result needs it, and neither the vault nor any
   worker in the round has it.
-- The total time spared equals the extra computing of a real run with no copies, in two cases. In one,
-  all the machines crash together between revisions. In the other, some crash or are cut off for good
-  at one moment in mid-work, and messages may be lost from then on, but no survivor is written off.
+- A round's orders start each piece as early as any worker and any source of its parents would
+  allow, taking the pieces in order and leaving transfer times aside.
+- "Workers computed for" is the time that workers had a job, and the line about a run with no copies
+  agrees with what the same command prints with `--budget 0`.
+- The copies' total credit equals the extra computing of a real run with no copies, in two cases. In
+  one, all the machines crash together between revisions. In the other, some crash or are cut off
+  for good at one moment in mid-work, and messages may be lost from then on, but no survivor is
+  written off.
 - Under any other faults the two runs part ways, so each copy's time is compared with a plain model
-  of the rules in [NOTES.md](NOTES.md). There the time spared can be well above the real difference,
+  of the rules in [NOTES.md](NOTES.md). There the credit can be well above the real difference,
   as when a cut-off worker comes back with the pieces.
