@@ -1,12 +1,7 @@
 # Notes
 
 ## Open questions
-- Should a full vault hold on to copies that the latest correction didn't touch? Here it doesn't, so
-  dropping outdated copies isn't always enough. Give the furniture plan `--budget 24` and ten
-  corrections to York, 1,200 seconds apart, and crash every worker just before the last. It still
-  recomputes 0:22:40, as with no copies. The vault gives up `parts[west]` and `parts[south]` to make
-  room for `all_parts` r1 and r2, and they aren't offered again once there's room. With a budget of
-  18 it recomputes 0:02:40. Workers could instead offer such pieces again after each revision.
+None.
 
 ## Rules that must always hold
 1. My forecast has the same figures whatever crashed or got lost on the way.

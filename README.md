@@ -86,6 +86,10 @@ A piece is outdated when it belongs neither to the latest revision that has arri
 earlier one whose forecast is unfinished ([src/revisions.stet](src/revisions.stet)). Its copy is
 evicted at that moment, and an offer of it is declined even if it fits.
 
+**A limit:** pieces aren't offered again after a revision. A piece that the vault evicted or declined
+for lack of room gets no copy when room comes free, unless it's recomputed. So a crash after many
+corrections can cost as much as with no copies, even for pieces that none of them touched.
+
 The command simulates up to three runs: yours, an undisturbed one and one with no copies. A plan
 with 4,000 pieces takes under a second in all, one with 80,000 about three, and one with 200,000
 about 13. Simulated time costs too: a year takes 35 seconds with 3 workers, and three minutes
