@@ -1,7 +1,9 @@
 # Notes
 
 ## Open questions
-None.
+- Should a drill's times follow my `--delay` and `--seed`? Here they don't. They stop at the end of
+  the undisturbed run that the report names, which has the default delay and seed. With a long
+  `--delay`, the trials last longer than that, and no crash is tried in their last part.
 
 ## Rules that must always hold
 1. My forecast has the same figures whatever crashed or got lost on the way.
@@ -17,6 +19,9 @@ None.
 9. The vault never keeps an outdated copy, and evicts any other copy only to make room. A piece is
    outdated when it belongs neither to the latest revision that has arrived, nor to an earlier one
    whose forecast is unfinished.
+10. Every figure in a drill is what I'd work out from running its trials one by one.
+11. In a drill, every budget faces the same trials, and no listed budget beats the chosen one.
+12. Every forecast that a trial finishes has the figures of an undisturbed run.
 
 ## Other rules
 - Each revision gets its own forecast. One that's in progress when an input is revised is still
@@ -60,3 +65,8 @@ None.
   crash or the end of the run. The sum is rounded to the nearest second, with a half going up. Times
   of events, such as the end of a run, are rounded down.
 - Of two copies that stand for the same work per row, the older one is evicted first.
+- A drill is refused if one of its times would be too late for `--crash`, which takes up to
+  4,294,967,295 seconds, since that trial couldn't be repeated.
+- Each of `--budgets` is written as for `--budget`. The limit of 10,000 runs counts them once 0 has
+  been added and repeats have been dropped.
+- If no trial finished with every budget, the budgets tie on mean computing.
