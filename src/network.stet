@@ -27,7 +27,7 @@ pub Outage is FromText {
   }
 }
 
-fn read_number(digits: Str) -> u32? { u32.of(try digits.to_u64()) }
+pub fn read_number(digits: Str) -> u32? { u32.of(try digits.to_u64()) }
 
 pub data Conditions {
   loss_percent: LossPercent = 0,
