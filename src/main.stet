@@ -2,12 +2,15 @@
 import cli
 import io
 import system
+import ./drill { Drill }
 import ./network { Conditions, LossPercent, Outage }
 import ./plan { Invalid, Plan, WorkerCount }
 import ./report { Runs }
 import ./simulation { Faults }
 import ./splitting { Project }
 import ./timeline
+import ./trials { Refusal, Schedule }
+import ./worker { TooLarge }
 
 // Computes a forecast on simulated workers, and reports what their saved copies spared.
 data Options {
@@ -20,10 +23,40 @@ data Options {
   workers: WorkerCount?,  // use this many workers, and not the plan's number
   budget: Size?,          // use this budget in rows, and not the plan's
   timeline: Bool,         // list every event before the report
+  drill: Schedule?,       // choose a budget, by trying crashes EVERY seconds apart that last DOWN
+  budgets: Budgets?,      // drill with these budgets and 0, and not with the plan's
+  deadline: Deadline?,    // count a drill's run as late if a forecast takes longer
 }
+  where drill is not none or budgets is none, "--budgets needs --drill",
+    drill is not none or deadline is none, "--deadline needs --drill",
+    budgets is none or budget is none, "--budgets can't be used with --budget",
+    drill is none or not timeline, "--drill can't be used with --timeline"
 
 Options is cli.Cli {
-  plan as "PLAN", crash as "--crash W@T[+N]", cut as "--cut W@T[+N]"
+  plan as "PLAN",
+  crash as "--crash W@T[+N]",
+  cut as "--cut W@T[+N]",
+  drill as "--drill EVERY[+DOWN]",
+  budgets as "--budgets A,B,...",
+  deadline as "--deadline SECONDS"
+}
+
+type Deadline = Int where it >= 0
+
+data Budgets { rows: List<Size> }
+
+Budgets is Shown {
+  fn text(self) -> Text { @rows.map(budget => "{budget}").join(",") }
+}
+
+Budgets is FromText {
+  misfit = "must be whole numbers of rows, with commas between them"
+
+  fn read(text: Str) -> Budgets? {
+    var rows = List<Size>()
+    for number in text.split(',') { rows.push(try Size.of(try number.to_int())) }
+    Budgets { rows }
+  }
 }
 
 type Failure = no_forecast(Text) | bad_input(Text) | write_failed(Text)
@@ -74,21 +107,45 @@ fn run(options: Options) {
   chosen = load_plan(options)
   faults = faults_for(options, chosen.workers)
   project = splitting.split(chosen)
-  runs = simulate_all(chosen, project, faults) catch e {
-    fail Failure.no_forecast("a figure in {e.piece} is too large")
+  {
+    if options.drill is some(schedule) {
+      budgets = options.budgets?.rows else [chosen.budget_rows]
+      run_drill(chosen, project, faults, Drill { schedule, budgets, deadline: options.deadline })
+    } else {
+      run_once(chosen, project, faults, with_timeline: options.timeline)
+    }
+  } catch TooLarge { piece } {
+    fail Failure.no_forecast("a figure in {piece} is too large")
   }
+}
+
+fn run_once(chosen: Plan, project: Project, faults: Faults, with_timeline: Bool) {
+  runs = simulate_all(chosen, project, faults)
 
   var output = ""
-  if options.timeline {
+  if with_timeline {
     output += timeline.timeline(project.lineage, runs.asked.journal) + "\n"
   }
 
-  output += report.report(chosen, project, runs)
-  io.write_stdout(output) catch e { fail Failure.write_failed("the output is incomplete: {e}") }
-
+  write_output(output + report.report(chosen, project, runs))
   if not runs.asked.is_complete() {
     fail Failure.no_forecast("every worker was lost before the forecast was finished")
   }
+}
+
+fn run_drill(chosen: Plan, project: Project, faults: Faults, asked: Drill) {
+  findings = asked.run(chosen, project, faults) catch Refusal(refusal) {
+    fail Failure.bad_input(refusal.message)
+  }
+
+  write_output(findings.report())
+  if findings.board.choice() is none {
+    fail Failure.no_forecast("no run finished, so there's no budget to choose")
+  }
+}
+
+fn write_output(output: Str) {
+  io.write_stdout(output) catch e { fail Failure.write_failed("the output is incomplete: {e}") }
 }
 
 // Prints the message on standard error, with any control characters escaped, and returns the code.

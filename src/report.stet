@@ -27,7 +27,7 @@ pub fn report(plan: Plan, project: Project, runs: Runs) -> Text {
 // Formats a time as hours, minutes and seconds.
 pub fn clock(time: Duration) -> Text { work(time.seconds()) }
 
-fn work(seconds: Int) -> Text {
+pub fn work(seconds: Int) -> Text {
   "{seconds / 3600}:{(seconds / 60 % 60).zero_pad(2)}:{(seconds % 60).zero_pad(2)}"
 }
 
@@ -43,7 +43,7 @@ fn forecast(plan: Plan, project: Project, outcome: Outcome, revision: Size) -> T
   "{title}, ready at {clock(ready_at)}\n" + unicode.format_table(lines, alignments)
 }
 
-fn ready_time(release: Release, journal: [Entry]) -> Duration {
+pub fn ready_time(release: Release, journal: [Entry]) -> Duration {
   results = Set.of(release.results)
   last = journal.last_where(entry => entry.event is :delivered(id) and results.has(id))
   max(release.at, last?.at else release.at)
@@ -94,13 +94,16 @@ fn recovery(lineage: Lineage, journal: [Entry]) -> Text {
   "{title}\n" + unicode.format_table(lines, [:left, :right, :right, :right])
 }
 
-fn verdict(outcome: Outcome, undisturbed: Outcome) -> Text {
+pub fn check_figures(outcome: Outcome, undisturbed: Outcome) {
   for revision, rows in outcome.forecasts {
     if rows is not none and rows != undisturbed.forecasts[revision] {
       panic("a recovered forecast differs from the undisturbed one")
     }
   }
+}
 
+fn verdict(outcome: Outcome, undisturbed: Outcome) -> Text {
+  check_figures(outcome, undisturbed)
   if not outcome.is_complete() {
     return "Gave up at {clock(outcome.ended_at)}, with no workers left.\n"
   }
@@ -126,4 +129,4 @@ fn computing(outcome: Outcome, without_copies: Outcome?) -> Text {
   text + "\n"
 }
 
-fn nearest_second(time: Duration) -> Int { (time + 500ms).seconds() }
+pub fn nearest_second(time: Duration) -> Int { (time + 500ms).seconds() }
