@@ -1,6 +1,9 @@
 // These tests run the real main on a simulated machine.
+import random
 import server/scenarios { CommandResult, run_command }
+import ./drill_model { Request }
 import ./model
+import ./printed { seconds_after, time_after }
 import ./samples { chairs, make_faults, two_regions }
 
 fn with_plan(source: Str, scene: fn()) {
@@ -411,21 +414,7 @@ fn options_for(faults: Faults) -> Text {
   options
 }
 
-// Returns the time that's printed after these words, if they're there.
-fn time_after(words: Str, output: Str) -> Text? {
-  (_, rest) = output.cut_text(words)
-  (try (try rest).words().first()).trim_chars(ascii_set(".,"))
-}
-
-fn computing_time(output: Str) -> Duration {
-  time = time_after("Workers computed for", output) else panic("no computing time is given")
-  var seconds = 0
-  for part in time.split(':') {
-    seconds = seconds * 60 + (part.to_int() else panic("not a time"))
-  }
-
-  1s * seconds
-}
+fn computing_time(output: Str) -> Duration { 1s * seconds_after("Workers computed for", output) }
 
 // Works out a report's last line from the rest of it, and from that of a run with no copies.
 fn comparison(asked: CommandResult, bare: CommandResult) -> Text {
@@ -608,4 +597,57 @@ test "a figure that's too large fails a drill too" with scenarios {
       stderr: "forecast: a figure in parts[south] r1 is too large\n",
     }
   })
+}
+
+// Makes up a drill of a plan, with faults of the user's own that make some of the runs give up.
+fn make_request(seed: Int, source: Str) -> Request {
+  var rng = random.stream(seed, 2)
+  workers = 1 + rng.below(3)
+  var faults = make_faults(seed, workers, outage_limit: 3)
+  if rng.chance(0.5) {
+    for machine in 1..=workers {
+      faults.crashes.push(Outage { machine, start: u32(100 + rng.below(900)) })
+    }
+  }
+
+  Request {
+    arrivals: plan.parse(source).revisions.map(revision => revision.at.seconds()),
+    workers,
+    faults: options_for(faults),
+    seed,
+    interval: 40 + rng.below(160),
+    down: if rng.chance(0.7) { rng.below(60) } else { none },
+    budgets: List.filled_by(1 + rng.below(3), _ => rng.below(12)),
+    deadline: if rng.chance(0.5) { rng.below(400) } else { none },
+  }
+}
+
+test "a drill prints what's worked out from running its trials one by one" with scenarios {
+  set_time_limit(120s)
+  var results = List<CommandResult>()
+  with_plan("", () => {
+    for seed in 0..80 {
+      source = if seed % 4 == 0 {
+        model.make_tangled_plan(seed)
+      } else {
+        model.make_case(seed).source
+      }
+
+      scenarios.write_file("plan", source)
+      request = make_request(seed, source)
+      result = run_command(request.command())
+      expect (result.exit_code, result.stdout) == request.by_hand()
+      results.push(result)
+    }
+  })
+
+  expect Set.of(results.map(result => result.exit_code)).size == 3
+  choices = results.filter(result => result.exit_code == 0).map(result => copy result.stdout)
+  expect choices.count(output => not output.contains("Choose --budget 0")) >= 10
+  expect choices.count(output => leaves_out_a_trial(output)) >= 5
+}
+
+fn leaves_out_a_trial(output: Str) -> Bool {
+  words = output.lines()[0].words().list()
+  words[1] != words[words.size - 1]
 }
