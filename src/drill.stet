@@ -1,4 +1,5 @@
 // Runs every trial with every budget, and writes up which budget to choose.
+import parallel
 import unicode { Align }
 import ./network { Conditions }
 import ./plan { Plan }
@@ -24,10 +25,8 @@ pub fn Drill.run(self, plan: Plan, project: Project, faults: Faults) -> Findings
   var results = List<BudgetRuns>()
   for budget in budgets {
     budgeted.budget_rows = budget
-    runs = listed.map(trial => {
-      outcome = simulation.run(budgeted, project, faults_in(trial, faults))
-      check_figures(outcome, undisturbed)
-      times_of(outcome, project)
+    runs = parallel.map(listed, trial => {
+      measure(budgeted, project, faults_in(trial, faults), undisturbed)
     })
 
     results.push(BudgetRuns { budget, runs })
@@ -49,9 +48,12 @@ fn faults_in(trial: Trial, given: Faults) -> Faults {
   }
 }
 
-// Rounds each time as the run's own report would. Returns none if the run gave up.
-fn times_of(outcome: Outcome, project: Project) -> Times? {
+// Makes one run, and rounds its times as its own report would. Returns none if it gave up.
+fn measure(plan: Plan, project: Project, faults: Faults, undisturbed: Outcome) -> Times? {
+  outcome = simulation.run(plan, project, faults)
+  check_figures(outcome, undisturbed)
   if not outcome.is_complete() { return none }
+
   waits = project.releases.map(release => ready_time(release, outcome.journal) - release.at)
   wait = waits.max() else panic("every plan has a first revision")
   Times { computing: nearest_second(outcome.computing_time()), wait: wait.seconds() }
