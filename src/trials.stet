@@ -45,6 +45,18 @@ pub fn Schedule.trials(
   budget_count: Size,
 ) -> List<Trial> {
   require budget_count >= 1
+  claim if succeeds {
+    every trial in result {
+      every crash in trial.crashes {
+        1 <= crash.machine <= workers and 0 < crash.start < end_seconds
+      }
+    }
+  }
+
+  claim if succeeds { 1 <= result.size and result.size * budget_count <= 10_000 }
+  claim if succeeds {
+    every at, trial in result { trial.seed == first_seed + at }
+  }
 
   if end_seconds <= @interval { fail Refusal.no_trials }
   time_count = (end_seconds - 1) / @interval
