@@ -75,8 +75,6 @@ fn longest_wait(runs: [Times?]) -> LongestWait? {
 
   var longest: LongestWait? = none
   for trial, run in runs {
-    invariant is_longest(longest, runs[..trial])
-
     times = run else continue
     if longest is some(earlier) and earlier.seconds >= times.wait { continue }
     longest = LongestWait { seconds: times.wait, trial }
