@@ -36,7 +36,41 @@ is 1 if a forecast couldn't be finished, 2 for a mistake in the options or the p
 was lost.
 
 ## Choosing a budget
-The report gives two times spared. **Choose a budget by "Copies really spared",** in its last line.
+A drill tries crashes all through the run, with each budget, and chooses one:
+
+    tmp/main examples/furniture.json --drill 60+60 --budgets 6,12,18,24 --deadline 1260
+
+It prints this in place of the report:
+
+    Trials: 116. Finished with every budget: 116.
+    budget  gave up  mean computing  mean wait  longest wait  late
+         0        0         0:50:14    0:15:16       0:25:01    11
+         6        0         0:48:39    0:14:52       0:26:01    11
+        12        0         0:46:09    0:13:36       0:20:01     0
+        18        0         0:44:53    0:13:22       0:20:01     0
+        24        0         0:45:50    0:13:29       0:20:01     0
+    Choose --budget 12
+    Repeat its longest wait with --seed 14 --crash 2@240+60
+
+- **Trials.** `--drill EVERY[+DOWN]` tries each multiple of EVERY seconds before the end of an
+  undisturbed run with no copies. At each, there's a trial that crashes each worker, for DOWN seconds
+  or else for good. With DOWN and several workers, one more crashes them all. Your own `--workers`,
+  `--loss`, `--delay`, `--cut` and `--crash` apply to every trial, and seeds count up from `--seed`.
+- **Budgets.** Every trial is run with 0 and with each of `--budgets`, or else `--budget`, or else
+  the plan's. A drill with no trials, or over 10,000 runs, is refused.
+- **Figures.** A run's wait is the longest that a forecast took from its revision's arrival. With
+  `--deadline SECONDS`, a run is late if it gives up or waits longer. The means cover only the trials
+  that finished with every budget, and the longest wait all that finished with that one. A time that
+  covers no trials is `-`.
+- **The choice** is the budget that gave up least. Among those it's the one with fewest late runs, or
+  with no deadline the least mean computing, and then the smallest. If no run finished, none is
+  chosen and the exit code is 1.
+
+To see the longest wait, run the plan with your own faults, then the options from the last two lines,
+and `--timeline`, which a drill doesn't take.
+
+## What copies spared
+A run's report gives two times spared. **Judge a budget by "Copies really spared",** in its last line.
 
 - The table's `spared` column is a credit. When a copy is read, it's credited in full with the
   rebuilding that would have been needed just then. Use it to see which copies recovery relied on.
@@ -49,8 +83,8 @@ comes back with the piece. A copy can also let a worker press on with a piece th
 still computing, which only the measured time counts. The furniture plan with `--cut 1@1800+40`
 credits its copies with 0:11:50, and they really spare about ten seconds.
 
-Try several budgets under the faults that you expect, since a larger one can do worse. Try several
-seeds too: the two runs send different messages, so one seed doesn't lose or delay the same ones.
+The measured time varies with the seed: the two runs send different messages, so one seed doesn't
+lose or delay the same ones. That goes for a drill's budgets too, so give it plenty of trials.
 
 ## Writing a plan
 A plan is JSON, and [examples/chairs.json](examples/chairs.json) is a short one to start from.
@@ -90,10 +124,13 @@ evicted at that moment, and an offer of it is declined even if it fits.
 for lack of room gets no copy when room comes free, unless it's recomputed. So a crash after many
 corrections can cost as much as with no copies, even for pieces that none of them touched.
 
-The command simulates up to three runs: yours, an undisturbed one and one with no copies. A plan
+A report takes up to three simulated runs: yours, an undisturbed one and one with no copies. A plan
 with 4,000 pieces takes under a second in all, one with 80,000 about three, and one with 200,000
 about 13. Simulated time costs too: a year takes 35 seconds with 3 workers, and three minutes
 with 16.
+
+A drill ([src/drill.stet](src/drill.stet)) shares its runs among the cores. On four, 10,000 runs of
+the furniture plan take about two seconds, and 700 runs of a plan with 4,000 pieces take nine.
 
 ## How sure it is
 **Proved,** for calls that return. That the program never panics is only tested.
@@ -120,9 +157,17 @@ with 16.
   that it needn't be built, and would have to be with no copies. It's credited at most once in a
   round, and again only in a round that has none of the workers who still hold a credit for it.
   That a copy gets any credit, which copy gets it, taking it back and printing it are only tested.
+- **A drill's choice.** Going by the figures in its table, no budget beats the chosen one, and one is
+  chosen unless no run finished. Given the results of a budget's runs, its count of those that gave
+  up is right, and so are its longest wait and the first trial that had it. A mean is rounded to the
+  nearest second, with a half going up. Measuring each run, which trials the means cover, counting
+  late runs and printing are only tested.
+- **A drill's trials.** If a list of trials is accepted, it isn't empty, it makes at most 10,000
+  runs, its seeds count up from the first, and its crashes name real workers, before the end that it
+  was given. That it has just the right trials, and is accepted when it should be, is only tested.
 
 **Checked on every run**
-- Each finished forecast equals the one from an undisturbed run.
+- Each finished forecast equals the one from an undisturbed run, in each of a drill's runs too.
 - A worker whose read is credited is a member of that round.
 
 **Only tested,** on hundreds of generated plans
@@ -135,6 +180,8 @@ with 16.
   allow, taking the pieces in order and leaving transfer times aside.
 - "Workers computed for" is the time that workers had a job, and the line about a run with no copies
   agrees with what the same command prints with `--budget 0`.
+- A drill prints just what's worked out from the reports of its trials, run one by one with each
+  budget. This test has 80 plans.
 - The copies' total credit equals the extra computing of a real run with no copies, in two cases. In
   one, all the machines crash together between revisions. In the other, some crash or are cut off
   for good at one moment in mid-work, and messages may be lost from then on, but no survivor is
