@@ -1,9 +1,10 @@
 # Notes
 
 ## Open questions
-- Should a drill's times follow my `--delay` and `--seed`? Here they don't. They stop at the end of
-  the undisturbed run that the report names, which has the default delay and seed. With a long
-  `--delay`, the trials last longer than that, and no crash is tried in their last part.
+- Should a pinned copy stay once it's outdated? Here it doesn't. The ticket says that it stays in the
+  vault, but doesn't name rule 9, and no forecast could use it again.
+- Should I be warned when my pinned pieces don't all fit? Here the budget holds (rule 4), and the
+  first to reach the vault stay. The rest are declined, which only the timeline says.
 
 ## Rules that must always hold
 1. My forecast has the same figures whatever crashed or got lost on the way.
@@ -22,6 +23,9 @@
 10. Every figure in a drill is what I'd work out from running its trials one by one.
 11. In a drill, every budget faces the same trials, and no listed budget beats the chosen one.
 12. Every forecast that a trial finishes has the figures of an undisturbed run.
+13. A pinned copy is never given up to make room for an unpinned one.
+14. Pinning never changes my figures.
+15. A plan with nothing pinned gives every answer as it did before steps could be pinned.
 
 ## Other rules
 - Each revision gets its own forecast. One that's in progress when an input is revised is still
@@ -65,6 +69,10 @@
   crash or the end of the run. The sum is rounded to the nearest second, with a half going up. Times
   of events, such as the end of a run, are rounded down.
 - Of two copies that stand for the same work per row, the older one is evicted first.
+- A pinned copy doesn't give way to another pinned piece either. If a pinned piece wouldn't fit even
+  with every unpinned copy gone, it's declined, and nothing is evicted for it.
+- A pinned piece travels to the vault like any other, and the run doesn't wait for it. So it has no
+  copy if its worker is lost, or the last forecast is finished, before it gets there.
 - A drill is refused if one of its times would be too late for `--crash`, which takes up to
   4,294,967,295 seconds, since that trial couldn't be repeated.
 - Each of `--budgets` is written as for `--budget`. The limit of 10,000 runs counts them once 0 has
