@@ -69,6 +69,10 @@ It prints this in place of the report:
 To see the longest wait, run the plan with your own faults, then the options from the last two lines,
 and `--timeline`, which a drill doesn't take.
 
+**A limit:** a drill's times don't follow your `--delay` or `--seed`. They stop at the end of an
+undisturbed run with the default delay and seed. With a long `--delay`, the trials last longer than
+that, and no crash is tried in their last part.
+
 ## What copies spared
 A run's report gives two times spared. **Judge a budget by "Copies really spared",** in its last line.
 
