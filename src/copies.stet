@@ -6,8 +6,8 @@ import ./tables { Rows }
 import ./vault { SavedCopy, Vault }
 import ./worst_case { WorstCase }
 
-// Returns the copy to offer, if recreating the piece from what's already durable would take longer
-// than writing it out and reading it back.
+// Returns the copy to offer, if the piece is pinned, or if recreating it from what's already
+// durable would take longer than writing it out and reading it back.
 pub fn worth_saving(
   lineage: Lineage,
   id: PieceId,
@@ -15,9 +15,10 @@ pub fn worth_saving(
   is_durable: [Bool],
   time_per_row: Duration,
 ) -> SavedCopy? {
-  saved = SavedCopy { rows, rebuild_seconds: seconds_to_build(lineage, id, is_durable) }
+  rebuild_seconds = seconds_to_build(lineage, id, is_durable)
+  saved = SavedCopy { rows, rebuild_seconds, is_pinned: lineage.is_pinned(id) }
   round_trip = time_per_row * saved.size() * 2
-  if Duration.from_seconds(saved.rebuild_seconds) > round_trip { saved } else { none }
+  if saved.is_pinned or Duration.from_seconds(rebuild_seconds) > round_trip { saved } else { none }
 }
 
 // Returns the copies to evict so that the offered one fits, or none to decline it. An exchange is

@@ -4,7 +4,7 @@ import server/scenarios { CommandResult, run_command }
 import ./drill_model { Request }
 import ./model
 import ./printed { seconds_after, time_after }
-import ./samples { chairs, make_faults, two_regions }
+import ./samples { chairs, make_faults, two_regions, with_pin }
 
 fn with_plan(source: Str, scene: fn()) {
   scenarios.run(main, autostart: false, files: [("plan", source)], scene)
@@ -650,4 +650,108 @@ test "a drill prints what's worked out from running its trials one by one" with 
 fn leaves_out_a_trial(output: Str) -> Bool {
   words = output.lines()[0].words().list()
   words[1] != words[words.size - 1]
+}
+
+test "a pinned piece gets a copy even if it's quicker to rebuild" with scenarios {
+  expected = """
+    Forecast order, revision 1, ready at 0:07:00
+    product  quantity
+    chair          24
+
+    Copies, with a budget of 3 rows
+    piece               rows  now   reads   spared
+    regional[north] r1     1  kept      1  0:00:00
+    regional[south] r1     1  kept      1  0:00:00
+    national r1            1  kept      0  0:00:00
+    total                  3  kept         0:00:00
+
+    Recomputed after 1 crash and 0 lost transfers
+    piece        worker  started     cost
+    national r1       1  0:01:50  0:05:00
+    total                         0:05:00
+
+    Finished at 0:07:00. An undisturbed run gives the same figures at 0:05:10.
+    Workers computed for 0:06:50 in all.
+    With no copies, they compute for 0:06:50 and finish at 0:07:00. Copies really spared 0:00:00.
+
+    """
+
+  instant = two_regions(workers: 1, budget_rows: 3).replace(`"seconds": 100`, `"seconds": 0`)
+  with_plan(with_pin(instant, "regional"), () => {
+    expect run_command("plan --crash 1@100+10 --delay 0") == CommandResult { stdout: expected }
+  })
+}
+
+test "a pin that's false is the same as none" with scenarios {
+  expected = """
+    Forecast order, revision 1, ready at 0:08:45
+    product  quantity
+    chair          24
+
+    Copies, with a budget of 2 rows
+    piece               rows  now      reads   spared
+    regional[north] r1     1  evicted      0  0:00:00
+    regional[south] r1     1  kept         0  0:00:00
+    national r1            1  kept         1  0:08:20
+    total                  2  kept            0:08:20
+
+    Recomputed after 1 crash and 0 lost transfers
+    piece     worker  started     cost
+    order r1       1  0:08:35  0:00:10
+    total                      0:00:10
+
+    Finished at 0:08:45. An undisturbed run gives the same figures at 0:08:30.
+    Workers computed for 0:08:35 in all.
+    With no copies, they compute for 0:16:55 and finish at 0:17:05. Copies really spared 0:08:20.
+
+    """
+
+  source = two_regions(workers: 1, budget_rows: 2)
+  with_plan(each(source, with_pin(source, "regional", "false")), () => {
+    expect run_command("plan --crash 1@505+10 --delay 0") == CommandResult { stdout: expected }
+  })
+}
+
+test "a pin does nothing on the last step, or on one that the forecast doesn't depend on"
+    with scenarios {
+  expected = """
+    Forecast order, revision 1, ready at 0:08:30
+    product  quantity
+    chair          24
+
+    Copies, with a budget of 3 rows
+    piece               rows  now   reads   spared
+    regional[north] r1     1  kept      0  0:00:00
+    regional[south] r1     1  kept      0  0:00:00
+    national r1            1  kept      0  0:00:00
+    total                  3  kept         0:00:00
+
+    Recomputed after 0 crashes and 0 lost transfers: nothing
+
+    Finished at 0:08:30. An undisturbed run gives the same figures at 0:08:30.
+    Workers computed for 0:08:30 in all.
+    With no copies, they compute for 0:08:30 and finish at 0:08:30. Copies really spared 0:00:00.
+
+    """
+
+  unused =
+    `"steps": [{ "name": "unused", "seconds": 40, "op": "scale", "of": "sales", "pin": true },`
+  source = two_regions(workers: 1, budget_rows: 3).replace(`"steps": [`, unused)
+  with_plan(with_pin(source, "order"), () => {
+    expect run_command("plan --delay 0") == CommandResult { stdout: expected }
+  })
+}
+
+test "a pin that isn't true or false is a mistake" with scenarios {
+  value = each(`"yes"`, `"true"`, "1", "0", "null")
+  with_plan(with_pin(chairs, each("regional", "order"), value), () => {
+    expect refusal("plan").contains(".pin")
+  })
+}
+
+test "an input can't have a pin" with scenarios {
+  with_plan(with_pin(chairs, "sales", each("true", "false")), () => {
+    expect refusal("plan")
+      == "forecast: plan: \"inputs[0]\": line 5: the name at column 24 isn't allowed here\n"
+  })
 }

@@ -21,8 +21,13 @@ pub data Plan {
 // step.
 pub data Table { name: Text, columns: List<Text>, split_by: List<Text>, step: Step? = none }
 
-// `seconds` is the time that it takes to compute one piece.
-pub data Step { operation: Operation, left: TableId, right: TableId? = none, seconds: Seconds }
+pub data Step {
+  operation: Operation,
+  left: TableId,
+  right: TableId? = none,
+  seconds: Seconds,  // the time that it takes to compute one piece
+  is_pinned: Bool,   // its pieces get copies, whatever they cost to rebuild
+}
 
 // Each changed row replaces the one with the same key, or is added.
 pub data Revision { at: Duration, changes: Map<TableId, Rows> }
@@ -39,7 +44,7 @@ data PlanFile {
 }
 
 data InputEntry { name: Text, columns: List<Text>, split_by: List<Text> = [], rows: List<Cells> }
-data StepEntry { name: Text, seconds: Seconds, formula: format.Flat<Formula> }
+data StepEntry { name: Text, seconds: Seconds, pin: Bool = false, formula: format.Flat<Formula> }
 data RevisionEntry { at_seconds: Seconds, changes: Map<Text, List<Cells>> }
 type Cells = List<json.Tree>
 
@@ -147,7 +152,14 @@ fn Plan.add_step(edit self, entry: StepEntry) {
     }
   }
 
-  step = Step { operation, left: left_id, right: right_id, seconds: entry.seconds }
+  step = Step {
+    operation,
+    left: left_id,
+    right: right_id,
+    seconds: entry.seconds,
+    is_pinned: entry.pin,
+  }
+
   @add_table(Table { name: entry.name, columns, split_by, step })
 }
 

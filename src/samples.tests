@@ -66,6 +66,13 @@ pub fn two_regions(workers: Int, budget_rows: Int, corrected_at: [Int] = []) -> 
     """
 }
 
+// Returns the plan with a `pin` for the step or input that has this name.
+pub fn with_pin(source: Str, name: Str, value: Str = "true") -> Text {
+  named = "\"name\": \"{name}\""
+  if not source.contains(named) { panic("no table has this name") }
+  source.replace(named, "{named}, \"pin\": {value}")
+}
+
 // Every machine may crash or be cut off, even all at once, but the first always comes back.
 pub fn make_faults(
   seed: Int,

@@ -4,7 +4,7 @@ import ./revisions { Revisions }
 import ./tables { Rows }
 
 // `rebuild_seconds` is what its worker reckoned that it would take to recreate the piece.
-pub data SavedCopy { rows: Frozen<Rows>, rebuild_seconds: Int }
+pub data SavedCopy { rows: Frozen<Rows>, rebuild_seconds: Int, is_pinned: Bool = false }
 
 // An empty piece counts as one row, so that a budget of 0 means no copies.
 pub fn SavedCopy.size(self) -> Size { max(@rows.value.size, 1) }
