@@ -21,9 +21,9 @@ pub fn worth_saving(
   if saved.is_pinned or Duration.from_seconds(rebuild_seconds) > round_trip { saved } else { none }
 }
 
-// Returns the copies to evict so that the offered one fits, or none to decline it. An exchange is
-// made only if it shortens the worst recovery, in which every worker is lost at once. It's tried
-// out on `worst_case`, which is then put back as it was.
+// Returns the unpinned copies to evict so that the offered one fits, or none to decline it. Unless
+// that one is pinned, an exchange is made only if it shortens the worst recovery, in which every
+// worker is lost at once. It's tried out on `worst_case`, which is then put back as it was.
 pub fn make_room(
   vault: Vault,
   edit worst_case: WorstCase,
@@ -48,7 +48,10 @@ pub fn make_room(
 
   shortfall = offered.size() - vault.free_rows()
   if shortfall <= 0 { return [] }
-  if offered.size() > vault.budget_rows { return none }
+
+  // Each copy takes a row or more, so there's no need to count past the shortfall.
+  unpinned_rows = vault.by_value.first_items(shortfall).sum(other => vault.copies[other].size())
+  if unpinned_rows < shortfall { return none }
 
   seconds_before = worst_case.seconds
   worst_case.set_durable(id, true)
@@ -58,19 +61,17 @@ pub fn make_room(
 
   for other in evicted { worst_case.set_durable(other, true) }
   worst_case.set_durable(id, false)
-  if is_better { evicted } else { none }
+  if offered.is_pinned or is_better { evicted } else { none }
 }
 
-// Picks copies that free enough rows: first those that nothing relies on, and then those that stand
-// for the least work per row.
+// Picks unpinned copies that free enough rows: first those that nothing relies on, and then those
+// that stand for the least work per row.
 fn least_valuable(vault: Vault, worst_case: WorstCase, shortfall: Int) -> List<PieceId> {
-  proved require shortfall <= vault.used_rows
+  proved require shortfall <= vault.rows_of(vault.by_value)
   claim result.all_distinct(id => id) and every id in result { vault.copies.has(id) }
   claim vault.rows_of(result) >= shortfall
   claim every id in result { vault.rows_of(result) - vault.rows_of([id]) < shortfall }
 
-  prove vault.rows_of(vault.copies.keys()) == vault.used_rows
-  prove vault.rows_of(vault.by_value) == vault.used_rows
   proof rows_add_up(vault, vault.by_value, worst_case)
   (spare, spare_rows) = first_to_go(vault, worst_case, is_relied_on: false, wanted_rows: shortfall)
   (others, other_rows) =

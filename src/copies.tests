@@ -23,12 +23,14 @@ fn wanting(ids: [PieceId]) -> WorstCase {
   worst_case
 }
 
-// Offers a piece to a vault that has these copies, each given with its size.
+// Offers a piece to a vault that has these copies, each given with its size. Any of them, or the
+// piece, may be pinned.
 fn evictions(
   budget_rows: Size,
   held: [(PieceId, Size)],
   id: PieceId,
   size: Size,
+  pinned: [PieceId] = [],
 ) -> List<PieceId>? {
   var vault = Vault.new(budget_rows), worst_case = wanting([order])
   for original in 0..=recipe {
@@ -37,12 +39,13 @@ fn evictions(
   }
 
   for (other, other_size) in held {
-    vault.save(other, SavedCopy { rows: rows_of_size(other_size), rebuild_seconds: 100 })
+    is_pinned = pinned.has(other)
+    vault.save(other, SavedCopy { rows: rows_of_size(other_size), rebuild_seconds: 100, is_pinned })
     worst_case.set_durable(other, true)
   }
 
   before = worst_case
-  offered = SavedCopy { rows: rows_of_size(size), rebuild_seconds: 10 }
+  offered = SavedCopy { rows: rows_of_size(size), rebuild_seconds: 10, is_pinned: pinned.has(id) }
   evicted = make_room(vault, edit worst_case, id, offered)
   expect worst_case == before
   evicted
@@ -65,6 +68,22 @@ test "an exchange that wouldn't shorten recovery is declined" {
   expect evictions(1, [(north_total, 1)], south_total, 1) is none
   expect evictions(2, [(north_total, 1), (south_total, 1)], north_parts, 2) is none
   expect evictions(4, [(north_total, 1), (south_total, 3)], north_parts, 3) is none
+}
+
+test "an unpinned piece is weighed against unpinned copies only" {
+  held: List<(PieceId, Size)> = [(north_total, 2), (south_total, 1)]
+  expect evictions(3, held, order, 1, pinned: [north_total]) == [south_total]
+  expect evictions(3, held, order, 2, pinned: [north_total]) is none
+  expect evictions(4, held, order, 2, pinned: [north_total]) == [south_total]
+  expect evictions(3, held, north_parts, 1, pinned: [north_total]) is none
+}
+
+test "a pinned piece takes the place of unpinned copies, but not of pinned ones" {
+  held: List<(PieceId, Size)> = [(north_total, 1), (south_total, 2)]
+  expect evictions(3, held, north_parts, 3, pinned: [north_parts]) == [north_total, south_total]
+  expect evictions(3, held, north_parts, 2, pinned: [north_parts, north_total]) == [south_total]
+  expect evictions(3, held, north_parts, 3, pinned: [north_parts, north_total]) is none
+  expect evictions(3, held, north_parts, 4, pinned: [north_parts]) is none
 }
 
 test "no more is evicted than the copy needs" {

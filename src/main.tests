@@ -755,3 +755,198 @@ test "an input can't have a pin" with scenarios {
       == "forecast: plan: \"inputs[0]\": line 5: the name at column 24 isn't allowed here\n"
   })
 }
+
+test "pinned copies don't give way to a piece that would spare more" with scenarios {
+  expected = """
+    Forecast order, revision 1, ready at 0:13:45
+    product  quantity
+    chair          24
+
+    Copies, with a budget of 2 rows
+    piece               rows  now   reads   spared
+    regional[north] r1     1  kept      1  0:01:40
+    regional[south] r1     1  kept      1  0:01:40
+    total                  2  kept         0:03:20
+
+    Recomputed after 1 crash and 0 lost transfers
+    piece        worker  started     cost
+    national r1       1  0:08:35  0:05:00
+    order r1          1  0:13:35  0:00:10
+    total                         0:05:10
+
+    Finished at 0:13:45. An undisturbed run gives the same figures at 0:08:30.
+    Workers computed for 0:13:35 in all.
+    With no copies, they compute for 0:16:55 and finish at 0:17:05. Copies really spared 0:03:20.
+
+    """
+
+  with_plan(with_pin(two_regions(workers: 1, budget_rows: 2), "regional"), () => {
+    expect run_command("plan --crash 1@505+10 --delay 0") == CommandResult { stdout: expected }
+  })
+}
+
+// Returns a plan for one worker, with the sales of two regions and a stock of four chairs.
+fn with_stock(budget_rows: Int, steps: [Text], revisions: Str = "") -> Text {
+  """
+    \{ "workers": 1, "budget_rows": {budget_rows},
+      "inputs": [
+        \{ "name": "sales", "columns": ["region", "product"], "split_by": ["region"],
+          "rows": [["north", "chair", 7], ["south", "chair", 5]] },
+        \{ "name": "stock", "columns": ["product"], "rows": [["chair", 4]] }],
+      "steps": [{steps.join(", ")}],
+      "revisions": [{revisions}] }
+    """
+}
+
+fn step(name: Str, seconds: Int, fields: Str) -> Text {
+  "\{ \"name\": \"{name}\", \"seconds\": {seconds}, {fields} }"
+}
+
+fn national_of(source: Str) -> Text {
+  step("national", 300, `"op": "total", "by": ["product"], "of": ` + "\"{source}\"")
+}
+
+fn pinned_count(seconds: Int) -> Text {
+  step("counted", seconds, `"op": "scale", "of": "stock", "pin": true`)
+}
+
+fn order_less_stock(seconds: Int) -> Text {
+  step("order", seconds, `"op": "subtract", "left": "national", "right": "counted"`)
+}
+
+test "an unpinned copy gives way to a pinned one, even if recovery gets longer" with scenarios {
+  expected = """
+    Forecast order, revision 1, ready at 0:11:40
+    product  quantity
+    chair           8
+
+    Copies, with a budget of 1 row
+    piece        rows  now      reads   spared
+    national r1     1  evicted      0  0:00:00
+    counted r1      1  kept         1  0:00:20
+    total           1  kept            0:00:20
+
+    Recomputed after 1 crash and 0 lost transfers
+    piece        worker  started     cost
+    national r1       1  0:05:50  0:05:00
+    order r1          1  0:10:50  0:00:50
+    total                         0:05:50
+
+    Finished at 0:11:40. An undisturbed run gives the same figures at 0:06:10.
+    Workers computed for 0:11:30 in all.
+    With no copies, they compute for 0:11:50 and finish at 0:12:00. Copies really spared 0:00:20.
+
+    """
+
+  with_plan(
+    with_stock(budget_rows: 1, steps: [
+      national_of("sales"),
+      pinned_count(20),
+      order_less_stock(50),
+    ]),
+    () => {
+      expect run_command("plan --crash 1@340+10 --delay 0") == CommandResult { stdout: expected }
+    },
+  )
+}
+
+test "only the least valuable copy gives way to a pinned one" with scenarios {
+  expected = """
+    Forecast order, revision 1, ready at 0:10:00
+    product  quantity
+    chair          20
+
+    Copies, with a budget of 3 rows
+    piece               rows  now      reads   spared
+    regional[north] r1     1  evicted      0  0:00:00
+    regional[south] r1     1  kept         0  0:00:00
+    national r1            1  kept         1  0:08:20
+    counted r1             1  kept         1  0:00:20
+    total                  3  kept            0:08:40
+
+    Recomputed after 1 crash and 0 lost transfers
+    piece     worker  started     cost
+    order r1       1  0:09:10  0:00:50
+    total                      0:00:50
+
+    Finished at 0:10:00. An undisturbed run gives the same figures at 0:09:30.
+    Workers computed for 0:09:50 in all.
+    With no copies, they compute for 0:18:30 and finish at 0:18:40. Copies really spared 0:08:40.
+
+    """
+
+  regional = step("regional", 100, `"op": "scale", "of": "sales", "times": 2`)
+  steps: List<Text> = [regional, national_of("regional"), pinned_count(20), order_less_stock(50)]
+  with_plan(with_stock(budget_rows: 3, steps: steps), () => {
+    expect run_command("plan --crash 1@540+10 --delay 0") == CommandResult { stdout: expected }
+  })
+}
+
+test "a pinned copy stays through corrections that don't touch it" with scenarios {
+  expected = """
+    Forecast order, revision 1, ready at 0:06:50
+    product  quantity
+    chair           8
+
+    Forecast order, revision 2, ready at 0:21:50
+    product  quantity
+    chair           9
+
+    Forecast order, revision 3, ready at 0:38:30
+    product  quantity
+    chair          12
+
+    Copies, with a budget of 1 row
+    piece       rows  now   reads   spared
+    counted r1     1  kept      1  0:01:40
+    total          1  kept         0:01:40
+
+    Recomputed after 1 crash and 0 lost transfers: nothing
+
+    Finished at 0:38:30. An undisturbed run gives the same figures at 0:38:30.
+    Workers computed for 0:17:10 in all.
+    With no copies, they compute for 0:18:50 and finish at 0:40:10. Copies really spared 0:01:40.
+
+    """
+
+  steps: List<Text> = [pinned_count(100), national_of("sales"), order_less_stock(10)]
+  revisions = `
+    { "at_seconds": 1000, "changes": { "sales": [["south", "chair", 6]] } },
+    { "at_seconds": 2000, "changes": { "sales": [["south", "chair", 9]] } }
+    `
+  with_plan(with_stock(budget_rows: 1, steps: steps, revisions: revisions), () => {
+    expect run_command("plan --crash 1@1900+10 --delay 0") == CommandResult { stdout: expected }
+  })
+}
+
+test "a pinned piece that the budget has no room for is declined" with scenarios {
+  expected = """
+    piece               rows  now   reads   spared
+    regional[north] r1     1  kept      0  0:00:00
+    total                  1  kept         0:00:00
+    """
+
+  with_plan(with_pin(two_regions(workers: 1, budget_rows: 1), "regional"), () => {
+    output = run_command("plan --timeline --delay 0").stdout
+    expect output.contains("0:03:20  the vault declines regional[south] r1\n")
+    expect output.contains(expected)
+    expect run_command("plan --budget 0").stdout.contains("with a budget of 0 rows: none")
+  })
+}
+
+test "a pinned copy that's outdated is evicted, and leaves room for its successor" with scenarios {
+  expected = """
+    piece               rows  now      reads   spared
+    regional[north] r1     1  kept         0  0:00:00
+    regional[south] r1     1  evicted      0  0:00:00
+    regional[south] r2     1  kept         0  0:00:00
+    total                  2  kept            0:00:00
+    """
+
+  source = two_regions(workers: 1, budget_rows: 2, corrected_at: [1000])
+  with_plan(with_pin(source, "regional"), () => {
+    output = run_command("plan --timeline --delay 0").stdout
+    expect output.contains("0:16:40  the vault evicts regional[south] r1\n")
+    expect output.contains(expected)
+  })
+}

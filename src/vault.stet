@@ -16,9 +16,11 @@ pub type Vault {
   pub readonly used_rows: Size = 0,
   pub readonly originals: Map<PieceId, Frozen<Rows>> = Map(),
   pub readonly copies: Map<PieceId, SavedCopy> = Map(),
-  pub readonly by_value: List<PieceId> = [],  // the least work per row first, and then the oldest
+
+  // The copies that may give way, with the least work per row first, and then the oldest.
+  pub readonly by_value: List<PieceId> = [],
 }
-  claim is_permutation(@by_value, @copies.keys())
+  claim is_permutation(@by_value, @copies.keys().filter(id => not @copies[id].is_pinned))
   claim @used_rows == @copies.values().sum(saved => saved.size())
   claim @copies.values().sum(saved => saved.rows.value.size) <= @used_rows <= @budget_rows
   claim every method { @budget_rows == old @budget_rows }
@@ -39,6 +41,10 @@ pub fn Vault.add_original(edit self, id: PieceId, rows: Frozen<Rows>) {
 
 pub fn Vault.free_rows(self) -> Int { @budget_rows - @used_rows }
 
+pub fn Vault.has_unpinned(self, id: PieceId) -> Bool {
+  @copies.get(id) is some(saved) and not saved.is_pinned
+}
+
 // The rows of the budget that these copies take.
 pub spec fn Vault.rows_of(self, ids: [PieceId]) -> Int {
   ids.sum(id => if @copies.get(id) is some(saved) { saved.size() } else { 0 })
@@ -49,34 +55,38 @@ pub fn Vault.save(edit self, id: PieceId, saved: SavedCopy) {
   proved require not @copies.has(id), saved.size() <= @free_rows()
   claim @copies.has(id) and identical(@copies[id], saved)
 
-  value = saved.seconds_per_row()
-  rank = @by_value.partition_point(other => @copies[other].seconds_per_row() <= value)
-  @by_value.insert(rank, id)
+  if not saved.is_pinned {
+    value = saved.seconds_per_row()
+    rank = @by_value.partition_point(other => @copies[other].seconds_per_row() <= value)
+    @by_value.insert(rank, id)
+  }
+
   @copies[id] = saved
   @used_rows += saved.size()
 }
 
+// Makes room for another copy.
 pub fn Vault.evict(edit self, id: PieceId) {
-  require @copies.has(id)
-  proved require @copies.has(id)
+  require @has_unpinned(id)
+  proved require @has_unpinned(id)
 
-  _ = @by_value.remove(@by_value.find(id) else panic("every copy has a rank"))
+  _ = @by_value.remove(@by_value.find(id) else panic("every unpinned copy has a rank"))
   @used_rows -= @copies[id].size()
   @copies.swap_remove(id)
 }
 
-// Returns the copies that it evicted. A revision can outdate every copy at once, so this takes one
-// pass, where `evict` would take one for each.
+// Returns the copies that it evicted, pinned or not. A revision can outdate every copy at once, so
+// this takes one pass, where `evict` would take one for each.
 pub fn Vault.evict_outdated(edit self, revisions: Revisions) -> List<PieceId> {
   claim every id: PieceId {
     @copies.has(id) == ((old @copies).has(id) and revisions.can_use(id))
   }
 
-  outdated = @by_value.filter(id => revisions.is_outdated(id))
+  outdated = @copies.keys().filter(id => revisions.is_outdated(id))
   @by_value.retain(id => not revisions.is_outdated(id))
   @copies.retain((id, _) => not revisions.is_outdated(id))
   prove @by_value.all_distinct(id => id)
-  prove every id: PieceId { @by_value.has(id) == @copies.has(id) }
+  prove every id: PieceId { @by_value.has(id) == @has_unpinned(id) }
   @used_rows = @copies.values().sum(saved => saved.size())
   outdated.sorted()
 }
