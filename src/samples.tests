@@ -3,7 +3,7 @@ import random
 import ./journal { Entry }
 import ./lineage { Lineage }
 import ./network { Conditions, Outage }
-import ./plan
+import ./plan { Plan }
 import ./protocol { Census, Inventory, Progress, WorkerId }
 import ./simulation { Faults }
 import ./splitting { Project }
@@ -71,6 +71,21 @@ pub fn with_pin(source: Str, name: Str, value: Str = "true") -> Text {
   named = "\"name\": \"{name}\""
   if not source.contains(named) { panic("no table has this name") }
   source.replace(named, "{named}, \"pin\": {value}")
+}
+
+// Pins about a third of the steps.
+pub fn with_some_pins(take sample: Plan, seed: Int) -> Plan {
+  var rng = random.stream(seed, 3)
+  for edit table in sample.tables {
+    if edit table.step is some(step) { step.is_pinned = rng.chance(0.35) }
+  }
+
+  sample
+}
+
+// The tests' own reading of a piece's pin, apart from the program's.
+pub fn is_pinned(lineage: Lineage, id: Size) -> Bool {
+  lineage.tables[lineage.pieces[id].table].step?.is_pinned == true
 }
 
 // Every machine may crash or be cut off, even all at once, but the first always comes back.

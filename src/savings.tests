@@ -4,7 +4,9 @@ import ./network { Outage }
 import ./plan { Plan }
 import ./journal { Event }
 import ./protocol { Progress }
-import ./samples { ann, bob, chairs, make_faults, north_parts, north_total, south_total }
+import ./samples {
+  ann, bob, chairs, make_faults, north_parts, north_total, south_total, with_some_pins,
+}
 import ./savings_model
 import ./simulation { Faults }
 import ./splitting
@@ -208,6 +210,18 @@ test "under crashes, cuts and losses at any time, each copy gets the model's cre
 }
 
 test "the same, for any seed" (seed: Int) { _ = check_tangled_plan(seed) }
+
+test "the same, with some steps pinned" {
+  set_time_limit(120s)
+  var cases_with_savings = 0
+  for seed in 0..200 {
+    sample = with_some_pins(plan.parse(model.make_tangled_plan(seed)), seed)
+    faults = make_faults(seed, sample.workers, outage_limit: 24, within_seconds: 900)
+    if check_against_model(sample, faults) { cases_with_savings += 1 }
+  }
+
+  expect cases_with_savings >= 100
+}
 
 test "the same, for runs that were once credited too much" {
   expect check_tangled_plan(each(3459, 6284, 6389, 8602, 8724, 9557))

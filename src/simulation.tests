@@ -1,9 +1,10 @@
 import random
+import ./copies_model { Scene }
 import ./lineage { PieceId }
 import ./model
 import ./plan { Revision }
 import ./recovery
-import ./samples { chairs, computed_seconds, make_faults }
+import ./samples { chairs, computed_seconds, is_pinned, make_faults, with_some_pins }
 import ./savings
 import ./splitting
 import ./vault { Vault }
@@ -193,8 +194,26 @@ fn Simulation.check_evictions(self, before: Vault, entries: [Entry]) {
     expect entries.any(entry => entry.event == :evicted(id))
     made_room =
       entries.any(entry => entry.event is :saved(_, _)) and saved.size() > vault.free_rows()
-    expect @is_outdated(id) or made_room
+    expect @is_outdated(id) or (made_room and not is_pinned(@lineage.value, id))
   }
+}
+
+// Compares the answer to an offer with the model's. The step's entries begin at `first_new`.
+fn Simulation.check_offer(self, before: Vault, happening: Happening, first_new: Size) {
+  :arrive(Envelope { message: :offer(id, offered), .. }) = happening else return
+  events = @journal[first_new..].map(entry => entry.event)
+  if not events.any(event => event is :saved(_, _) | :declined(_)) { return }
+
+  scene = Scene {
+    lineage: @lineage.value,
+    budget_rows: before.budget_rows,
+    copies: before.copies,
+    unfinished: @coordinator.unfinished.keys(),
+    journal: @journal[..first_new],
+  }
+
+  expect events
+    == if @is_outdated(id) { [Event.declined(id)] } else { scene.events_for(id, offered) }
 }
 
 // Checks the rules after every step of a run.
@@ -206,6 +225,7 @@ fn audited_run(sample: Plan, faults: Faults) -> Outcome {
     since = simulation.now
     vault_before = simulation.coordinator.vault
     busy_count = simulation.machines.count((_, machine) => machine.worker?.job is not none)
+    next = copy simulation.agenda.peek() else panic("there's always a tick to come")
     simulation.step()
     computing_time += (simulation.now - since) * busy_count
     expect simulation.now < 100h
@@ -217,6 +237,7 @@ fn audited_run(sample: Plan, faults: Faults) -> Outcome {
     }
 
     simulation.check_evictions(vault_before, simulation.journal[first_new..])
+    simulation.check_offer(vault_before, next.happening, first_new)
     if simulation.journal.size > first_new { simulation.check_worst_case() }
     for entry in simulation.journal[first_new..] {
       if entry.event is :round_began(_, census) {
@@ -236,9 +257,11 @@ fn audited_run(sample: Plan, faults: Faults) -> Outcome {
   outcome
 }
 
-fn check_case(seed: Int) {
+fn check_case(seed: Int, has_pins: Bool = false) {
   case = model.make_case(seed)
-  outcome = audited_run(plan.parse(case.source), make_faults(seed, case.workers))
+  var sample = plan.parse(case.source)
+  if has_pins { sample = with_some_pins(sample, seed) }
+  outcome = audited_run(sample, make_faults(seed, case.workers))
   expect outcome.forecasts.size == case.forecasts.size
   for revision, forecast in outcome.forecasts {
     expect forecast is some(rows)
@@ -255,6 +278,56 @@ test "whatever fails, each revision gets the model's figures and no work is wast
 test "the same, for the first 500 seeds" {
   set_time_limit(120s)
   for seed in 0..500 { check_case(seed) }
+}
+
+test "the same, with some steps pinned" {
+  set_time_limit(120s)
+  for seed in 0..500 { check_case(seed, has_pins: true) }
+}
+
+test "the rules hold when pinned and unpinned pieces compete through many revisions" {
+  set_time_limit(120s)
+  var displacements = 0, refusals = 0
+  for seed in 0..200 {
+    sample = with_some_pins(plan.parse(model.make_tangled_plan(seed)), seed)
+    faults = make_faults(seed, sample.workers, outage_limit: 24, within_seconds: 900)
+    outcome = audited_run(sample, faults)
+    expect outcome.is_complete()
+
+    lineage = splitting.split(sample).lineage
+    for at, entry in outcome.journal {
+      if entry.event is :declined(id) and is_pinned(lineage, id) { refusals += 1 }
+      if entry.event is :saved(id, _) and is_pinned(lineage, id) {
+        if outcome.journal[at - 1].event is :evicted(_) { displacements += 1 }
+      }
+    }
+  }
+
+  expect displacements >= 100 and refusals >= 100
+}
+
+fn built_pieces(journal: [Entry]) -> List<PieceId> {
+  journal.filter_map(entry => if entry.event is :built(_, id) { id } else { none }).sorted()
+}
+
+test "pins compute nothing extra, and each pinned piece but a result is offered to the vault" {
+  set_time_limit(120s)
+  for seed in 0..300 {
+    // A last revision that changes nothing leaves time for every offer to arrive.
+    var plain = plan.parse(model.make_case(seed).source)
+    plain.revisions.push(Revision { at: 2h, changes: Map() })
+    pinned = with_some_pins(plain, seed)
+    project = splitting.split(pinned)
+    journal = run(pinned, project, Faults {}).journal
+    built = built_pieces(journal)
+    expect built == built_pieces(run(plain, splitting.split(plain), Faults {}).journal)
+
+    for id in built.filter(id => is_pinned(project.lineage, id)) {
+      was_offered =
+        journal.any(entry => entry.event is :saved(other, _) | :declined(other) and other == id)
+      expect was_offered == not project.releases.any(release => release.results.has(id))
+    }
+  }
 }
 
 test "no work is wasted when transfers outlast their rounds" {
