@@ -950,3 +950,30 @@ test "a pinned copy that's outdated is evicted, and leaves room for its successo
     expect output.contains(expected)
   })
 }
+
+const furniture: Str = embed "../examples/furniture.json"
+
+// Returns the report's table of recomputed pieces.
+fn recomputed(arguments: Str) -> Text {
+  output = run_command(arguments).stdout
+  output.split_text("\n\n").first_where(part => part.starts_with("Recomputed"))
+    else panic("every report has this table")
+}
+
+test "a pin saves the south and the west through ten corrections to the north" with scenarios {
+  corrections = List.filled_by(9, at => {
+    changes = "\{ \"sales\": [[\"north\", \"york\", \"desk\", \"w2\", {61 + at}]] }"
+    ", \{ \"at_seconds\": {1200 * (at + 2)}, \"changes\": {changes} }"
+  })
+
+  source = furniture.replace("60]] } }", "60]] } }{corrections.join("")}")
+  command = "plan --budget 24 --crash 1@11900+10 --crash 2@11900+10 --crash 3@11900+10"
+  with_plan(source, () => {
+    unpinned = recomputed(command)
+    expect unpinned.count("next_week") == 2 and unpinned.ends_with(" 0:22:40")
+
+    scenarios.write_file("plan", with_pin(source, "next_week"))
+    pinned = recomputed(command)
+    expect pinned.count("next_week") == 0 and pinned.ends_with(" 0:02:40")
+  })
+}

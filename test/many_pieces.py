@@ -16,6 +16,8 @@ again = {"name": "again", "seconds": 30, "op": "scale", "of": "doubled"}
 everything = {**summed, "name": "everything", "by": []}
 weighed = {"name": "weighed", "seconds": 30, "op": "multiply", "left": "sales",
            "right": "everything"}
+pinned = {**doubled, "pin": True}
+summed_again = {**summed, "of": "again"}
 sold = sum(count for _, _, count in sales)
 
 
@@ -50,6 +52,9 @@ cases = [
     ("many_losses", [doubled, summed], 0, 2 * sold, ["--loss=30"]),
     ("many_reads", [doubled, summed], ROWS * 2, 2 * sold, all_crash),
     ("many_evictions", [doubled, summed], ROWS // 2, 2 * (sold + ROWS), [], [recount]),
+    ("too_many_pins", [pinned, summed], ROWS // 2, 2 * (sold + ROWS), [], [recount]),
+    ("pins_stay", [pinned, again, summed_again], ROWS + 10, 2 * sold),
+    ("pins_evict", [doubled, {**again, "pin": True}, summed_again], ROWS // 2, 2 * sold),
 ]
 with ThreadPoolExecutor(4) as pool:
     runs = [pool.submit(check, *case) for case in cases]
