@@ -48,6 +48,15 @@ pub type Coordinator {
     }
   }
 
+  // A pinned copy stays as it is until it's outdated.
+  claim every method {
+    every id, saved in old @vault.copies {
+      if saved.is_pinned and @revisions.can_use(id) {
+        identical(@vault.copies.get(id), some(saved))
+      }
+    }
+  }
+
 pub fn Coordinator.new(
   lineage: Frozen<Lineage>,
   budget_rows: Size,

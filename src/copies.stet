@@ -3,7 +3,7 @@
 import ./lineage { Lineage, PieceId }
 import ./recovery { seconds_to_build }
 import ./tables { Rows }
-import ./vault { SavedCopy, Vault }
+import ./vault { SavedCopy, Vault, all_but_pinned_rows_are_ranked }
 import ./worst_case { WorstCase }
 
 // Returns the copy to offer, if the piece is pinned, or if recreating it from what's already
@@ -15,6 +15,10 @@ pub fn worth_saving(
   is_durable: [Bool],
   time_per_row: Duration,
 ) -> SavedCopy? {
+  // A copy is marked as pinned just if its step is, and then there's always one to offer.
+  claim (result is some(saved) and saved.is_pinned)
+    == (lineage.tables[lineage.pieces[id].table].step is some(step) and step.is_pinned)
+
   rebuild_seconds = seconds_to_build(lineage, id, is_durable)
   saved = SavedCopy { rows, rebuild_seconds, is_pinned: lineage.is_pinned(id) }
   round_trip = time_per_row * saved.size() * 2
@@ -30,9 +34,9 @@ pub fn make_room(
   id: PieceId,
   offered: SavedCopy,
 ) -> List<PieceId>? {
-  // It names only copies that are kept, and none twice.
+  // It names only unpinned copies that are kept, and none twice.
   claim if result is some(ids) {
-    ids.all_distinct(other => other) and every other in ids { vault.copies.has(other) }
+    ids.all_distinct(other => other) and every other in ids { vault.has_unpinned(other) }
   }
 
   // They free enough rows, and wouldn't if any one of them stayed.
@@ -46,11 +50,19 @@ pub fn make_room(
   // A copy that fits already is never declined.
   claim if offered.size() <= vault.free_rows() { result is some(ids) and ids.is_empty() }
 
+  // Nor is a pinned one, unless the other pinned copies leave no room for it.
+  claim if offered.is_pinned {
+    (result is none) == (offered.size() + vault.pinned_rows() > vault.budget_rows)
+  }
+
   shortfall = offered.size() - vault.free_rows()
   if shortfall <= 0 { return [] }
 
   // Each copy takes a row or more, so there's no need to count past the shortfall.
   unpinned_rows = vault.by_value.first_items(shortfall).sum(other => vault.copies[other].size())
+  proof all_but_pinned_rows_are_ranked(vault)
+  prove unpinned_rows >= vault.by_value.first_items(shortfall).size
+  prove unpinned_rows >= shortfall or unpinned_rows == vault.rows_of(vault.by_value)
   if unpinned_rows < shortfall { return none }
 
   seconds_before = worst_case.seconds
@@ -68,7 +80,7 @@ pub fn make_room(
 // that stand for the least work per row.
 fn least_valuable(vault: Vault, worst_case: WorstCase, shortfall: Int) -> List<PieceId> {
   proved require shortfall <= vault.rows_of(vault.by_value)
-  claim result.all_distinct(id => id) and every id in result { vault.copies.has(id) }
+  claim result.all_distinct(id => id) and every id in result { vault.has_unpinned(id) }
   claim vault.rows_of(result) >= shortfall
   claim every id in result { vault.rows_of(result) - vault.rows_of([id]) < shortfall }
 
@@ -80,7 +92,7 @@ fn least_valuable(vault: Vault, worst_case: WorstCase, shortfall: Int) -> List<P
 
   // The last pick may be large enough to reprieve an earlier one.
   for at in reverse 0..evicted.size {
-    invariant evicted.all_distinct(id => id) and every id in evicted { vault.copies.has(id) }
+    invariant evicted.all_distinct(id => id) and every id in evicted { vault.has_unpinned(id) }
     invariant surplus >= 0 and surplus == vault.rows_of(evicted) - shortfall
     invariant every later in at..evicted.size { vault.copies[evicted[later]].size() > surplus }
 
@@ -104,7 +116,7 @@ fn first_to_go(
 ) -> (List<PieceId>, Int) {
   claim result.0.all_distinct(id => id) and result.1 == vault.rows_of(result.0)
   claim every id in result.0 {
-    vault.copies.has(id) and worst_case.relies_on(id) == is_relied_on
+    vault.has_unpinned(id) and worst_case.relies_on(id) == is_relied_on
   }
 
   claim result.1 >= wanted_rows

@@ -20,7 +20,11 @@ pub type Vault {
   // The copies that may give way, with the least work per row first, and then the oldest.
   pub readonly by_value: List<PieceId> = [],
 }
-  claim is_permutation(@by_value, @copies.keys().filter(id => not @copies[id].is_pinned))
+  claim @by_value.all_distinct(id => id)
+  claim every id: PieceId {
+    @by_value.has(id) == (@copies.get(id) is some(saved) and not saved.is_pinned)
+  }
+
   claim @used_rows == @copies.values().sum(saved => saved.size())
   claim @copies.values().sum(saved => saved.rows.value.size) <= @used_rows <= @budget_rows
   claim every method { @budget_rows == old @budget_rows }
@@ -48,6 +52,25 @@ pub fn Vault.has_unpinned(self, id: PieceId) -> Bool {
 // The rows of the budget that these copies take.
 pub spec fn Vault.rows_of(self, ids: [PieceId]) -> Int {
   ids.sum(id => if @copies.get(id) is some(saved) { saved.size() } else { 0 })
+}
+
+pub spec fn Vault.pinned_rows(self) -> Int {
+  @copies.values().sum(saved => if saved.is_pinned { saved.size() } else { 0 })
+}
+
+pub proof fn all_but_pinned_rows_are_ranked(vault: Vault) {
+  claim vault.rows_of(vault.by_value) == vault.used_rows - vault.pinned_rows()
+
+  spec ids = vault.copies.keys()
+  spec unpinned = ids.filter(id => vault.has_unpinned(id))
+  prove unpinned.all_distinct(id => id)
+  prove every id: PieceId { vault.by_value.has(id) == unpinned.has(id) }
+  prove is_permutation(vault.by_value, unpinned)
+  prove vault.rows_of(vault.by_value) == vault.rows_of(unpinned)
+  prove vault.rows_of(unpinned)
+    == ids.sum(id => if vault.has_unpinned(id) { vault.copies[id].size() } else { 0 })
+  prove vault.rows_of(unpinned)
+    == vault.copies.values().sum(saved => if saved.is_pinned { 0 } else { saved.size() })
 }
 
 pub fn Vault.save(edit self, id: PieceId, saved: SavedCopy) {
@@ -86,7 +109,6 @@ pub fn Vault.evict_outdated(edit self, revisions: Revisions) -> List<PieceId> {
   @by_value.retain(id => not revisions.is_outdated(id))
   @copies.retain((id, _) => not revisions.is_outdated(id))
   prove @by_value.all_distinct(id => id)
-  prove every id: PieceId { @by_value.has(id) == @has_unpinned(id) }
   @used_rows = @copies.values().sum(saved => saved.size())
   outdated.sorted()
 }
