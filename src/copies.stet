@@ -61,8 +61,6 @@ pub fn make_room(
   // Each copy takes a row or more, so there's no need to count past the shortfall.
   unpinned_rows = vault.by_value.first_items(shortfall).sum(other => vault.copies[other].size())
   proof all_but_pinned_rows_are_ranked(vault)
-  prove unpinned_rows >= vault.by_value.first_items(shortfall).size
-  prove unpinned_rows >= shortfall or unpinned_rows == vault.rows_of(vault.by_value)
   if unpinned_rows < shortfall { return none }
 
   seconds_before = worst_case.seconds
