@@ -99,7 +99,7 @@ A plan is JSON, and [examples/chairs.json](examples/chairs.json) is a short one 
 | `budget_rows` | How many rows the copies may have in all |
 | `transfer_ms_per_row` | How long a row takes to send, which is 10 if it's left out |
 | `inputs` | Tables, each with a `name`, `columns` and `rows`. A row has a text for each column, and then a whole quantity. The table has a piece for each combination of values in its optional `split_by` columns |
-| `steps` | Derived tables, each with a `name`, an `op` and the `seconds` that one piece takes. The last one is the forecast |
+| `steps` | Derived tables, each with a `name`, an `op` and the `seconds` that one piece takes, and optionally a [`pin`](#pinning-a-step). The last one is the forecast |
 | `revisions` | Optional corrections, each with `at_seconds` and `changes`, which has new or replaced rows by input name. Each revision gets a forecast of its own |
 
 | `op` | Its fields | Its result |
@@ -110,14 +110,39 @@ A plan is JSON, and [examples/chairs.json](examples/chairs.json) is a short one 
 | `add` | `left`, `right` | The sum of two tables with the same columns |
 | `subtract` | `left`, `right` | The left table's rows less the right one's, stopping at 0 |
 
+## Pinning a step
+If you know which step is worth saving, give it `"pin": true`. In the furniture plan:
+
+    { "name": "next_week", "pin": true, "seconds": 300, "op": "scale", "of": "by_region",
+      "times": 55, "per": 100 }
+
+Then lose every worker before the correction to the north:
+
+    tmp/main examples/furniture.json --budget 9 --crash 1@1000+10 --crash 2@1000+10 --crash 3@1000+10
+
+Without the pin, the vault trades `next_week` away, and recomputing costs 0:22:40. With it, the south
+and the west are read back, and recomputing costs 0:02:40.
+
+- Each piece of a pinned step gets a copy when it's computed, even if it's quicker to rebuild. In a
+  full vault, unpinned copies give way to it, no more than are needed, even if recovery gets longer.
+- A pinned copy never gives way to another piece. An unpinned piece is weighed against unpinned
+  copies only, and is declined if they can't free enough rows.
+- **The budget still holds.** A pinned piece is declined if the other pinned copies leave no room for
+  it, which `--timeline` shows. Allow for two revisions of a piece if a correction may arrive before
+  the previous forecast is finished.
+- **An outdated copy still goes,** pinned or not, since no forecast can use it.
+- A pin computes nothing extra and changes no figures. It does nothing on the last step, or on one
+  that the forecast doesn't depend on.
+- `pin` is `true` or `false`, which is the same as leaving it out. An input can't have one.
+
 ## How it works
 Workers ([src/worker.stet](src/worker.stet)) keep pieces in memory. A coordinator
 ([src/coordinator.stet](src/coordinator.stet)) keeps the durable vault and notices who has gone
 silent. After any change it gathers a census of who holds what, from which each worker traces
 backward and takes its share ([src/protocol.stet](src/protocol.stet)).
 
-A worker offers a copy of a piece that's slower to rebuild than to write and read back. A full vault
-takes it only if the exchange shortens recovery from the loss of every worker
+A worker offers a copy of a piece that's pinned, or slower to rebuild than to write and read back. A
+full vault takes an unpinned one only if the exchange shortens recovery from the loss of every worker
 ([src/copies.stet](src/copies.stet)). That's a rule of thumb, and a larger budget can even do worse.
 
 A piece is outdated when it belongs neither to the latest revision that has arrived, nor to an
@@ -149,6 +174,10 @@ the furniture plan take about two seconds, and 700 runs of a plan with 4,000 pie
   twice. They free enough rows, and wouldn't if any one of them stayed. If the new copy fits
   already, the choice is to keep it and evict nothing. Whether an exchange is worth making, which
   copies go first, and that the coordinator does just what was chosen, is only tested.
+- **Pins.** A pinned copy stays in the vault, unchanged, until it's outdated. A piece is always judged
+  worth a copy if its step is pinned, and a copy is marked as pinned only then. The choice is to
+  decline a pinned copy just when the other pinned ones leave no room for it in the budget. Reading
+  `pin` from the plan, and getting the offer to the vault, are only tested.
 - **Recovery.** Given a round's census, each missing piece that an unfinished result needs is in
   exactly one worker's orders, once, and no other piece is in any. That the census is true, that the
   orders say where to get each parent, and that the workers follow them, is only tested.
@@ -176,7 +205,10 @@ the furniture plan take about two seconds, and 700 runs of a plan with 4,000 pie
 
 **Only tested,** on hundreds of generated plans
 - Under crashes, cuts, losses and delays, the run finishes if one worker comes back, and each
-  revision's figures match a separate whole-table model.
+  revision's figures match a separate whole-table model, with or without pins.
+- The vault saves, declines and evicts for each offer just what a plain model of its rules does.
+- An undisturbed run computes the same pieces with pins as without, and offers each pinned piece
+  that isn't part of a forecast.
 - A forecast doesn't wait for revisions to stop coming, or for the other workers to stop crashing.
 - Whenever a worker starts a piece, an unfinished result needs it, and neither the vault nor any
   worker in the round has it.

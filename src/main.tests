@@ -977,3 +977,11 @@ test "a pin saves the south and the west through ten corrections to the north" w
     expect pinned.count("next_week") == 0 and pinned.ends_with(" 0:02:40")
   })
 }
+
+test "the pin in README.md spares what it says" with scenarios {
+  (pin, cost) = each(("false", " 0:22:40"), ("true", " 0:02:40"))
+  with_plan(with_pin(furniture, "next_week", pin), () => {
+    crashes = "--crash 1@1000+10 --crash 2@1000+10 --crash 3@1000+10"
+    expect recomputed("plan --budget 9 {crashes}").ends_with(cost)
+  })
+}
