@@ -162,42 +162,42 @@ A drill ([src/drill.stet](src/drill.stet)) shares its runs among the cores. On f
 the furniture plan take about two seconds, and 700 runs of a plan with 4,000 pieces take nine.
 
 ## How sure it is
-**Proved,** for calls that return. That the program never panics is only tested.
+**Proved,** for calls that return. That the program never panics is only tested. So are reading the
+plan, handing its budget, inputs and pins to the vault and the workers, and printing what happened.
 - **Budget.** The vault's copies never have more rows than its budget, and it never drops or changes
   an original input. It's never asked to save a copy that doesn't fit, or to evict one that it lacks.
-  That it's given the plan's budget and every input is only tested.
-- **Outdated copies.** The vault never keeps one, going by the coordinator's count of the pieces
-  that each revision's forecast still lacks. That this count is right, and that the timeline shows
-  each eviction, is only tested.
+- **Outdated copies.** The vault never keeps one.
 - **Eviction.** Any other copy is evicted only as a new one is saved, and couldn't have stayed
-  beside it. The copies chosen to give way to a new one are all in the vault, and none is named
-  twice. They free enough rows, and wouldn't if any one of them stayed. If the new copy fits
-  already, the choice is to keep it and evict nothing. Whether an exchange is worth making, which
-  copies go first, and that the coordinator does just what was chosen, is only tested.
-- **Pins.** A pinned copy stays in the vault, unchanged, until it's outdated. A piece is always judged
-  worth a copy if its step is pinned, and a copy is marked as pinned only then. The choice is to
-  decline a pinned copy just when the other pinned ones leave no room for it in the budget. Reading
-  `pin` from the plan, and getting the offer to the vault, are only tested.
-- **Recovery.** Given a round's census, each missing piece that an unfinished result needs is in
-  exactly one worker's orders, once, and no other piece is in any. That the census is true, that the
-  orders say where to get each parent, and that the workers follow them, is only tested.
-- **Revisions.** As the tables are cut, a forecast's pieces and all of their ancestors belong to its
-  revision, and a piece of an input has exactly its rows as of each revision that it belongs to.
-  Reading the plan, giving a piece all the parents that it needs, and computing and delivering its
-  rows are only tested.
-- **Credits.** A copy's time is the sum of the pieces that it's credited with. It's never
-  negative, and is 0 if the copy wasn't read. A piece is credited only if its round's census shows
-  that it needn't be built, and would have to be with no copies. It's credited at most once in a
-  round, and again only in a round that has none of the workers who still hold a credit for it.
-  That a copy gets any credit, which copy gets it, taking it back and printing it are only tested.
+  beside it. The copies chosen to give way free enough rows, and wouldn't if any one of them stayed.
+  If the new copy fits already, the choice is to save it and evict nothing. Whether an exchange is
+  worth making, and which copies go first, is only tested.
+- **Pins.** Once a pinned copy is in the vault, it stays there, unchanged, until it's outdated.
+  Whenever a pinned piece is weighed, it's judged worth a copy. The choice is then to save it, unless
+  it's outdated or the other pinned copies leave no room. No other piece's copy counts as pinned.
+
+  Those four rules share two gaps. **That a copy gets saved at all is only tested:** that its worker
+  offers it, that the offer arrives, and that the vault does what was chosen. And "outdated" goes by
+  the coordinator's count of what each forecast still lacks, which is only tested too.
+- **Recovery.** Going by the census of who holds what, each missing piece that an unfinished
+  forecast needs is given to exactly one worker, once, and no other piece is given to any. That the
+  census is true, and that workers fetch the parents and build what they're given, is only tested.
+- **Revisions.** A forecast's pieces and all of their ancestors belong to its revision. A piece of an
+  input has exactly its rows as of each revision that it belongs to. That a forecast has all of its
+  pieces, that a piece has all of its parents, and that their rows are computed and delivered
+  correctly, is only tested.
+- **Credits.** A copy's time spared is the sum of the times of the pieces that it's credited with.
+  It's never negative, and is 0 if the copy wasn't read. A piece is credited only if the census shows
+  that it needn't be built, but would have to be with no copies. It's credited at most once for each
+  census, and not again while a worker that holds a credit for it is in the census. That a copy gets
+  any credit, which copy gets it, and taking it back are only tested.
 - **A drill's choice.** Going by the figures in its table, no budget beats the chosen one, and one is
-  chosen unless no run finished. Given the results of a budget's runs, its count of those that gave
-  up is right, and so are its longest wait and the first trial that had it. A mean is rounded to the
-  nearest second, with a half going up. Measuring each run, which trials the means cover, counting
-  late runs and printing are only tested.
-- **A drill's trials.** If a list of trials is accepted, it isn't empty, it makes at most 10,000
-  runs, its seeds count up from the first, and its crashes name real workers, before the end that it
-  was given. That it has just the right trials, and is accepted when it should be, is only tested.
+  chosen unless no run finished. Going by each run's result, the table is right about how many gave
+  up, and about the longest wait and the first trial that had it. A mean is rounded to the nearest
+  second, with a half going up. Measuring each run, which trials the means cover, and counting late
+  runs are only tested.
+- **A drill's trials.** A drill that isn't refused has at least one trial and at most 10,000 runs.
+  Its seeds count up from the first, and it crashes only real workers, before its end time. Finding
+  that time, listing every trial, and refusing a drill only when it should be, are only tested.
 
 **Checked on every run**
 - Each finished forecast equals the one from an undisturbed run, in each of a drill's runs too.
