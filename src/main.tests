@@ -985,3 +985,109 @@ test "the pin in README.md spares what it says" with scenarios {
     expect recomputed("plan --budget 9 {crashes}").ends_with(cost)
   })
 }
+
+// Returns a plan whose sales are one piece of three rows.
+fn three_products(workers: Int, budget_rows: Int, ms_per_row: Int, steps: [Text]) -> Text {
+  """
+    \{ "workers": {workers}, "budget_rows": {budget_rows}, "transfer_ms_per_row": {ms_per_row},
+      "inputs": [
+        \{ "name": "sales", "columns": ["product"],
+          "rows": [["chair", 7], ["desk", 2], ["shelf", 3]] }],
+      "steps": [{steps.join(", ")}] }
+    """
+}
+
+fn pinned_and_totaled() -> List<Text> {
+  [
+    step("next", 100, `"op": "scale", "of": "sales", "times": 2, "pin": true`),
+    step("all", 600, `"op": "total", "of": "next", "by": []`),
+  ]
+}
+
+test "a copy that's on its way when its worker crashes is lost, and spares nothing" with scenarios {
+  expected = """
+    Forecast all, revision 1, ready at 0:13:38
+    quantity
+          24
+
+    Copies, with a budget of 3 rows
+    piece    rows  now   reads   spared
+    next r1     3  kept      0  0:00:00
+    total       3  kept         0:00:00
+
+    Recomputed after 1 crash and 1 lost transfer
+    piece    worker  started     cost
+    next r1       1  0:01:57  0:01:40
+    all r1        1  0:03:37  0:10:00
+    total                     0:11:40
+
+    Finished at 0:13:38. An undisturbed run gives the same figures at 0:11:44.
+    Workers computed for 0:13:21 in all.
+    With no copies, they compute for 0:13:21 and finish at 0:13:38. Copies really spared 0:00:00.
+
+    """
+
+  with_plan(
+    three_products(workers: 1, budget_rows: 3, ms_per_row: 1000, steps: pinned_and_totaled()),
+    () => {
+      expect run_command("plan --crash 1@104+10 --delay 0") == CommandResult { stdout: expected }
+    },
+  )
+}
+
+test "a worker that has crashed for good doesn't rejoin" with scenarios {
+  expected = """
+    Forecast all, revision 1, ready at 0:16:14
+    quantity
+          24
+
+    Copies, with a budget of 3 rows
+    piece    rows  now   reads   spared
+    next r1     3  kept      0  0:00:00
+    total       3  kept         0:00:00
+
+    Recomputed after 1 crash and 1 lost transfer
+    piece    worker  started     cost
+    next r1       2  0:04:13  0:01:40
+    all r1        2  0:05:53  0:10:00
+    total                     0:11:40
+
+    Finished at 0:16:14. An undisturbed run gives the same figures at 0:13:04.
+    Workers computed for 0:13:21 in all.
+    With no copies, they compute for 0:13:21 and finish at 0:16:14. Copies really spared 0:00:00.
+
+    """
+
+  with_plan(
+    three_products(workers: 2, budget_rows: 3, ms_per_row: 21_000, steps: pinned_and_totaled()),
+    () => {
+      expect run_command("plan --crash 1@164 --delay 0") == CommandResult { stdout: expected }
+    },
+  )
+}
+
+test "a result that's on its way when its worker crashes is recomputed" with scenarios {
+  expected = """
+    Forecast next, revision 1, ready at 0:03:40
+    product  quantity
+    chair          14
+    desk            4
+    shelf           6
+
+    Copies, with a budget of 0 rows: none
+
+    Recomputed after 1 crash and 1 lost transfer
+    piece    worker  started     cost
+    next r1       1  0:01:57  0:01:40
+    total                     0:01:40
+
+    Finished at 0:03:40. An undisturbed run gives the same figures at 0:01:46.
+    Workers computed for 0:03:20 in all.
+
+    """
+
+  next = step("next", 100, `"op": "scale", "of": "sales", "times": 2`)
+  with_plan(three_products(workers: 1, budget_rows: 0, ms_per_row: 1000, steps: [next]), () => {
+    expect run_command("plan --crash 1@104+10 --delay 0") == CommandResult { stdout: expected }
+  })
+}
