@@ -25,7 +25,7 @@
 12. Every forecast that a trial finishes has the figures of an undisturbed run.
 13. A pinned copy is never given up to make room for an unpinned one.
 14. Pinning never changes my figures.
-15. A plan with nothing pinned gives every answer as it did before steps could be pinned.
+15. Nothing that a worker sent arrives after it has crashed.
 
 ## Other rules
 - Each revision gets its own forecast. One that's in progress when an input is revised is still

@@ -216,6 +216,25 @@ fn Simulation.check_offer(self, before: Vault, happening: Happening, first_new: 
     == if @is_outdated(id) { [Event.declined(id)] } else { scene.events_for(id, offered) }
 }
 
+// Takes a step. Nothing may arrive from a worker that has crashed, and a crash has to count each
+// piece that its worker had on the way.
+fn Simulation.step_and_check_senders(edit self, happening: Happening) {
+  if happening is :arrive(Envelope { from: :worker(sender), .. }) {
+    expect @live_worker(sender) is not none
+  }
+
+  :crash(machine) = happening else return @step()
+  on_the_way = @agenda.unordered().count(next => {
+    next.happening is :arrive(Envelope { from: :worker(sender), message, .. })
+      and sender.machine == machine
+      and message is :piece(_, _) | :offer(_, _)
+  })
+
+  first_new = @journal.size
+  @step()
+  expect @journal[first_new..].count(entry => entry.event is :transfer_lost(_, _)) == on_the_way
+}
+
 // Checks the rules after every step of a run.
 fn audited_run(sample: Plan, faults: Faults) -> Outcome {
   var simulation = Simulation.new(sample, splitting.split(sample), faults)
@@ -226,7 +245,7 @@ fn audited_run(sample: Plan, faults: Faults) -> Outcome {
     vault_before = simulation.coordinator.vault
     busy_count = simulation.machines.count((_, machine) => machine.worker?.job is not none)
     next = copy simulation.agenda.peek() else panic("there's always a tick to come")
-    simulation.step()
+    simulation.step_and_check_senders(next.happening)
     computing_time += (simulation.now - since) * busy_count
     expect simulation.now < 100h
 
