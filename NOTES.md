@@ -49,7 +49,8 @@
 - A worker that's silent for 30 seconds is written off, and its pieces count as missing even if it's
   only cut off. If it turns up again it rejoins with them, and is given twice as long next time.
 - A crash loses everything in a worker's memory, including the piece in progress. Starting that
-  piece again is reported as recomputing it.
+  piece again is reported as recomputing it. The transfers that it had on the way are listed as lost
+  at the time of the crash, even one that was to arrive just then.
 - A lost transfer is asked for again, and isn't recomputed while its sender has it. Each lost
   attempt is counted in the report. A worker that's out of touch for long enough to be written off
   stops offering copies until it's back.

@@ -47,7 +47,12 @@ type Happening =
 data Scheduled { at: Duration, sequence: Int, happening: Happening }
 
 // Crashes may overlap, and a machine restarts when the last of them is over.
-data Machine { worker: Worker? = none, lives: Size = 0, open_crashes: Size = 0 }
+data Machine {
+  worker: Worker? = none,
+  lives: Size = 0,
+  open_crashes: Size = 0,
+  sending_until: Duration = 0s,  // when all that it has sent will have arrived
+}
 
 type Simulation {
   lineage: Frozen<Lineage>,
@@ -102,7 +107,7 @@ fn Simulation.is_over(self) -> Bool {
     and (@coordinator.unfinished.is_empty() or @is_hopeless())
 }
 
-// Until the last worker is written off, a result of its own may still be on the way.
+// A run gives up only once the coordinator has noticed that its last worker is gone.
 fn Simulation.is_hopeless(self) -> Bool {
   not @coordinator.has_members() and @machines.all((machine, _) => {
     is_gone_for_good(@faults.crashes, machine, @now)
@@ -150,7 +155,21 @@ fn Simulation.boot(edit self, number: Size) {
 
 fn Simulation.crash(edit self, number: Size) {
   @machines[number].open_crashes += 1
-  if @machines[number].worker.take() is not none { @record(:crashed(number)) }
+  worker = @machines[number].worker.take() else return
+  @record(:crashed(number))
+  if @now <= @machines[number].sending_until { @lose_messages_from(worker.id) }
+}
+
+fn Simulation.lose_messages_from(edit self, worker: WorkerId) {
+  lost = @agenda.unordered().filter(next => next.is_message_from(worker))
+  @agenda.retain(next => not next.is_message_from(worker), is_earlier)
+  for next in lost.sorted_by(next => next.sequence) {
+    if next.happening is :arrive(envelope) { @record_loss(envelope) }
+  }
+}
+
+fn Scheduled.is_message_from(self, worker: WorkerId) -> Bool {
+  @happening is :arrive(envelope) and envelope.from == :worker(worker)
 }
 
 fn Simulation.recover(edit self, number: Size) {
@@ -192,12 +211,17 @@ fn Simulation.flush(edit self, node: Address) {
   outbox = @take_outbox(node)
   for event in outbox.events { @record(event) }
   if outbox.alarm is some(at) and node is :worker(id) { @schedule(at, :alarm(id)) }
-  for envelope in take outbox.envelopes {
-    match @network.arrival_time(@now, envelope) {
-      some(at) => @schedule(at, :arrive(envelope))
-      none => @record_loss(envelope)
-    }
+  for envelope in take outbox.envelopes { @send(envelope) }
+}
+
+fn Simulation.send(edit self, take envelope: Envelope) {
+  at = @network.arrival_time(@now, envelope) else return @record_loss(envelope)
+  if envelope.from is :worker(id) {
+    edit machine = @machines[id.machine]
+    machine.sending_until = max(machine.sending_until, at)
   }
+
+  @schedule(at, :arrive(envelope))
 }
 
 fn Simulation.take_outbox(edit self, node: Address) -> Outbox {

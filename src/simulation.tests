@@ -89,11 +89,11 @@ test "the run waits for a machine that comes back, even if it's to be lost for g
   expect run_chairs(Faults { crashes }).forecasts == [order_for(12), order_for(13)]
 }
 
-test "a result that's on its way when the last worker is lost still arrives" {
+test "a result that's on its way when the last worker crashes is lost with it" {
   slow = chairs.replace(`"workers": 2,`, `"workers": 1, "transfer_ms_per_row": 1000,`)
   in_transit = u32(run_chairs(Faults {}, source: slow).ended_at.seconds() - 1)
   outcome = run_chairs(Faults { crashes: [Outage { machine: 1, start: in_transit }] }, source: slow)
-  expect outcome.forecasts == [order_for(12), order_for(13)]
+  expect outcome.forecasts == [order_for(12), none]
 }
 
 // Returns when the last piece of the first revision's forecast was delivered.
