@@ -1091,3 +1091,54 @@ test "a result that's on its way when its worker crashes is recomputed" with sce
     expect run_command("plan --crash 1@104+10 --delay 0") == CommandResult { stdout: expected }
   })
 }
+
+const trend = `{ "name": "trend", "seconds": 600, "op": "scale", "of": "market" }`
+
+const demand =
+  `{ "name": "demand", "seconds": 10, "op": "multiply", "left": "sales", "right": "trend" }`
+
+// Returns a plan in which `demand` and `usable` are independent, and may be listed either way.
+fn two_branches(is_demand_first: Bool) -> Text {
+  usable = step("usable", 600, `"op": "scale", "of": "stock"`)
+  branches = if is_demand_first { "{demand}, {usable}" } else { "{usable}, {demand}" }
+  order = step("order", 10, `"op": "subtract", "left": "demand", "right": "usable"`)
+  """
+    \{ "workers": 2, "budget_rows": 0,
+      "inputs": [
+        \{ "name": "sales", "columns": ["store"], "split_by": ["store"],
+          "rows": [["s0", 1], ["s1", 1]] },
+        \{ "name": "market", "columns": [], "rows": [[2]] },
+        \{ "name": "stock", "columns": ["store"], "rows": [["s0", 1]] }],
+      "steps": [{trend}, {branches}, {order}] }
+    """
+}
+
+test "a piece goes to the idle worker, whichever way the steps are listed" with scenarios {
+  expected = """
+    Forecast order, revision 1, ready at 0:10:20
+    store  quantity
+    s0            1
+    s1            2
+
+    Copies, with a budget of 0 rows: none
+
+    Recomputed after 0 crashes and 0 lost transfers: nothing
+
+    Finished at 0:10:20. An undisturbed run gives the same figures at 0:10:20.
+    Workers computed for 0:20:40 in all.
+
+    """
+
+  with_plan(two_branches(is_demand_first: each(true, false)), () => {
+    expect run_command("plan --delay 0") == CommandResult { stdout: expected }
+  })
+}
+
+test "the order in which messages arrive doesn't cost a recovery five minutes" with scenarios {
+  with_plan(furniture, () => {
+    for seed in 1..=20 {
+      output = run_command("plan --crash 2@240+60 --seed {seed}").stdout
+      expect 900 <= seconds_after("ready at", output) <= 902
+    }
+  })
+}
