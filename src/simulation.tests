@@ -369,6 +369,112 @@ test "on a sound network, only a worker that has crashed is written off" (seed: 
   }
 }
 
+// Looks at the live workers and the vault, and not at any census or schedule.
+fn Simulation.is_idle_with_work_to_do(self) -> Bool {
+  if not @machines.any((_, machine) => machine.worker is some(worker) and worker.job is none) {
+    return false
+  }
+
+  exists = List.filled_by(@lineage.pieces.size, id => {
+    @coordinator.vault.get(id) is not none
+      or @machines.any((_, machine) => machine.worker is some(worker) and worker.held.has(id))
+  })
+
+  is_begun = List.filled_by(exists.size, id => {
+    exists[id] or @machines.any((_, machine) => machine.worker?.job?.piece == id)
+  })
+
+  for id, is_needed in recovery.trace_back(
+    @lineage.value,
+    @coordinator.unfinished.keys(),
+    is_begun,
+  ) {
+    if is_needed and @lineage.pieces[id].parents.all(parent => exists[parent]) { return true }
+  }
+
+  false
+}
+
+// Returns the longest stretch in which a worker was idle, a needed piece had all of its parents,
+// and nothing was started.
+fn longest_idleness(sample: Plan, faults: Faults) -> Duration {
+  var simulation = Simulation.new(sample, splitting.split(sample), faults)
+  var longest = 0s, since: Duration? = none
+  while not simulation.is_over() {
+    first_new = simulation.journal.size
+    simulation.step()
+    if since is some(start) { longest = max(longest, simulation.now - start) }
+    entries = simulation.journal[first_new..]
+    if entries.is_empty() { continue }
+    if entries.any(entry => entry.event is :started(_, _)) { since = none }
+    since = if simulation.is_idle_with_work_to_do() { since else simulation.now } else { none }
+  }
+
+  longest
+}
+
+// Returns a plan for several workers, with steps so long that waiting for one stands out.
+fn make_slow_plan(seed: Int, time_per_row: Duration) -> Plan {
+  source = if seed % 2 == 0 { model.make_tangled_plan(seed) } else { model.make_case(seed).source }
+  var sample = Plan { ..plan.parse(source), workers: u16(2 + seed % 3), time_per_row }
+  for edit table in sample.tables {
+    if edit table.step is some(step) { step.seconds *= 15 }
+  }
+
+  sample
+}
+
+fn longest_transfer(sample: Plan) -> Duration {
+  project = splitting.split(sample)
+  var held = Map<PieceId, Frozen<Rows>>()
+  for release in project.releases {
+    for id, rows in release.originals { held[id] = rows }
+  }
+
+  for id in 0..project.lineage.pieces.size {
+    if not held.has(id) { held[id] = Frozen.of(project.lineage.compute(id, held)) }
+  }
+
+  sample.time_per_row * (held.map((_, rows) => rows.value.size).max() else 0)
+}
+
+test "if messages take no time, no worker is ever idle while a needed piece could start" {
+  set_time_limit(120s)
+  instant = Faults { network: Conditions { max_delay_ms: 0 } }
+  for seed in 0..200 {
+    expect (seed, longest_idleness(make_slow_plan(seed, 0s), instant)) == (seed, 0s)
+  }
+}
+
+test "otherwise, it's idle only for as long as messages, transfers and noticing a crash take" {
+  set_time_limit(120s)
+  var idle_seeds = List<Int>()
+  for seed in 0..400 {
+    var rng = random.stream(seed, 2)
+    sample = make_slow_plan(seed, [10ms, 300ms, 2s][rng.below(3)])
+    var faults = Faults {
+      network: Conditions { max_delay_ms: u16([0, 200, 2000][rng.below(3)]), seed },
+    }
+
+    var limit = heartbeat_interval * 3
+      + 1ms * Int(faults.network.max_delay_ms) * 8
+      + longest_transfer(sample) * 2
+    if rng.chance(0.5) {
+      faults.crashes.push(Outage {
+        machine: 2,
+        start: u32(rng.below(900)),
+        length: u32(rng.below(90)),
+      })
+
+      limit += 35s
+    }
+
+    if longest_idleness(sample, faults) > limit { idle_seeds.push(seed) }
+  }
+
+  expect idle_seeds == []
+}
+
 // The time that the first forecast takes if nothing is done in parallel, and each transfer waits
 // for two heartbeats.
 fn one_at_a_time(sample: Plan) -> Duration {
