@@ -56,8 +56,11 @@
   stops offering copies until it's back.
 - A transfer carries on through a revision or a change of members, if its receiver still needs the
   piece from that sender.
-- A piece goes to the worker that could start it first, then to the one with most of its parents,
+- Whenever a worker is free and a needed piece could start, it's given one. Earlier revisions go
+  first, and then earlier steps. Among free workers, a piece goes to the one with most of its parents,
   and then to the one that has crashed least. Transfer times aren't counted in this.
+- A worker waits up to 0.4 seconds for the parents of its next piece, before it starts a later one.
+  If it's the only worker, it doesn't wait.
 - If several workers are computing a piece, it's taken from the first to finish, and the others
   carry on. If the vault has a copy, that's read in place of waiting for another worker to finish.
 - Workers have unlimited memory, and compute one piece at a time.

@@ -120,7 +120,7 @@ Then lose every worker before the correction to the north:
 
     tmp/main examples/furniture.json --budget 9 --crash 1@1000+10 --crash 2@1000+10 --crash 3@1000+10
 
-Without the pin, the vault trades `next_week` away, and recomputing costs 0:22:40. With it, the south
+Without the pin, the vault trades `next_week` away, and recomputing costs 0:12:40. With it, the south
 and the west are read back, and recomputing costs 0:02:40.
 
 - Each piece of a pinned step gets a copy when it's computed, even if it's quicker to rebuild. In a

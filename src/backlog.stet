@@ -1,25 +1,28 @@
 // The pieces that a worker has yet to start. It counts what each is waiting for, so that finding
 // the next job doesn't mean looking through them all.
 import ./lineage { Lineage, PieceId }
+import ./protocol { Job }
 import ./tables { Rows }
 
+// A position in the order in which the jobs are scheduled.
+type Turn = Size
+
 pub type Backlog {
-  ready: Heap<PieceId> = Heap(),
-  parents_lacking: Map<PieceId, Int> = Map(),
-  waiting: Map<PieceId, List<PieceId>> = Map(),  // by the parent that they lack
+  jobs: List<Job?> = [],  // by turn, and none once taken
+  next_turn: Turn = 0,    // the first that hasn't been taken
+  ready: Heap<Turn> = Heap(),
+  parents_lacking: List<Size> = [],           // by turn
+  waiting: Map<PieceId, List<Turn>> = Map(),  // by the parent that they lack
 }
 
-pub fn Backlog.new(
-  lineage: Lineage,
-  to_build: [PieceId],
-  held: Map<PieceId, Frozen<Rows>>,
-) -> Backlog {
+pub fn Backlog.new(lineage: Lineage, jobs: [Job], held: Map<PieceId, Frozen<Rows>>) -> Backlog {
   var backlog = Backlog {}
-  for id in to_build {
-    lacking = lineage.pieces[id].parents.filter(parent => not held.has(parent))
-    for parent in lacking { backlog.waiting.get_or_insert(parent, []).push(id) }
-    backlog.parents_lacking[id] = lacking.size
-    if lacking.is_empty() { backlog.ready.push(id, is_earlier) }
+  for turn, job in jobs {
+    lacking = lineage.pieces[job.piece].parents.filter(parent => not held.has(parent))
+    for parent in lacking { backlog.waiting.get_or_insert(parent, []).push(turn) }
+    backlog.jobs.push(job)
+    backlog.parents_lacking.push(lacking.size)
+    if lacking.is_empty() { backlog.ready.push(turn, is_earlier) }
   }
 
   backlog
@@ -27,13 +30,23 @@ pub fn Backlog.new(
 
 // Notes that the worker now holds this piece.
 pub fn Backlog.supply(edit self, parent: PieceId) {
-  for id in @waiting.swap_remove(parent) else [] {
-    @parents_lacking[id] -= 1
-    if @parents_lacking[id] == 0 { @ready.push(id, is_earlier) }
+  for turn in @waiting.swap_remove(parent) else [] {
+    @parents_lacking[turn] -= 1
+    if @parents_lacking[turn] == 0 { @ready.push(turn, is_earlier) }
   }
 }
 
-// Removes and returns the earliest piece that has all of its parents.
-pub fn Backlog.take_ready(edit self) -> PieceId? { @ready.pop(is_earlier) }
+// A job has all of its parents, but one that's scheduled before it doesn't.
+pub fn Backlog.is_ready_out_of_turn(self) -> Bool {
+  @ready.peek() is some(turn) and turn != @next_turn
+}
 
-fn is_earlier(a: PieceId, b: PieceId) -> Bool { a < b }
+// Removes and returns the first job that has all of its parents.
+pub fn Backlog.take_ready(edit self) -> Job? {
+  turn = try @ready.pop(is_earlier)
+  job = @jobs[turn].take()
+  while @next_turn < @jobs.size and @jobs[@next_turn] is none { @next_turn += 1 }
+  job
+}
+
+fn is_earlier(a: Turn, b: Turn) -> Bool { a < b }

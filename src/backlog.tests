@@ -3,16 +3,30 @@ import ./samples {
   south_total, york_sales,
 }
 
-test "a piece is ready once, when it has all of its parents, and the earliest goes first" {
+fn backlog_of(ids: [PieceId]) -> Backlog {
   held = Map.of([leeds_sales, recipe], id => (PieceId(id), rows_of_size(1)))
-  var backlog = Backlog.new(chairs_project().lineage, [north_total, south_total, south_parts], held)
+  Backlog.new(chairs_project().lineage, ids.map(id => Job { piece: id, done_at: 0s }), held)
+}
+
+test "a piece is ready once, when it has all of its parents, and the first in turn goes first" {
+  var backlog = backlog_of([south_total, north_total, south_parts])
   expect backlog.take_ready() is none
 
-  for parent in [bath_sales, york_sales, york_sales] { backlog.supply(parent) }
-  expect backlog.take_ready() == north_total
-  expect backlog.take_ready() == south_total
+  for parent in [york_sales, york_sales, bath_sales] { backlog.supply(parent) }
+  expect backlog.take_ready()?.piece == south_total
+  expect backlog.take_ready()?.piece == north_total
   expect backlog.take_ready() is none
 
   backlog.supply(south_total)
-  expect backlog.take_ready() == south_parts
+  expect backlog.take_ready()?.piece == south_parts
+}
+
+test "a job is out of turn until all of those before it have been taken" {
+  var backlog = backlog_of([north_total, south_total, south_parts])
+  backlog.supply(bath_sales)
+  expect backlog.is_ready_out_of_turn() and backlog.take_ready()?.piece == south_total
+
+  for parent in [south_total, york_sales] { backlog.supply(parent) }
+  expect not backlog.is_ready_out_of_turn() and backlog.take_ready()?.piece == north_total
+  expect not backlog.is_ready_out_of_turn() and backlog.take_ready()?.piece == south_parts
 }

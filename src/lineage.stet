@@ -64,6 +64,10 @@ pub spec fn Lineage.is_derived(self, id: Int) -> Bool {
 
 pub fn Lineage.is_result(self, id: PieceId) -> Bool { @pieces[id].table == @tables.size - 1 }
 
+pub fn Lineage.time_to_compute(self, id: PieceId) -> Duration {
+  Duration.from_seconds(@pieces[id].seconds)
+}
+
 pub fn Lineage.is_pinned(self, id: PieceId) -> Bool {
   @tables[@pieces[id].table].step is some(step) and step.is_pinned
 }

@@ -450,6 +450,13 @@ test "what's said of a run with no copies is what --budget 0 prints" with scenar
       expect asked.stdout.ends_with(" in all.\n{line}\n")
       lines.push(line)
     }
+
+    // Copies cost time in under 1% of such runs, so here's one in which they do.
+    scenarios.write_file("plan", two_regions(workers: 2, budget_rows: 3))
+    costly = run_command("plan --cut 1@150+40 --delay 0")
+    last_line = comparison(costly, run_command("plan --cut 1@150+40 --delay 0 --budget 0"))
+    expect costly.stdout.ends_with(" in all.\n{last_line}\n")
+    lines.push(last_line)
   })
 
   for words in ["really spared 0:00:00", "really spared 0:01", "really cost", "give up"] {
@@ -979,7 +986,7 @@ test "a pin saves the south and the west through ten corrections to the north" w
 }
 
 test "the pin in README.md spares what it says" with scenarios {
-  (pin, cost) = each(("false", " 0:22:40"), ("true", " 0:02:40"))
+  (pin, cost) = each(("false", " 0:12:40"), ("true", " 0:02:40"))
   with_plan(with_pin(furniture, "next_week", pin), () => {
     crashes = "--crash 1@1000+10 --crash 2@1000+10 --crash 3@1000+10"
     expect recomputed("plan --budget 9 {crashes}").ends_with(cost)

@@ -1,16 +1,15 @@
 // Turns a census into one worker's share of a round. Every member works out the same schedule.
 import ./lineage { Lineage, PieceId }
-import ./protocol { Address, Census, Inventory, WorkerId }
+import ./placing { Placement, is_sooner_from_vault }
+import ./protocol { Address, Census, Inventory, Job, WorkerId }
 import ./recovery { must_build, trace_back }
 
 pub data Orders {
   to_build: List<PieceId> = [],                  // parents come before their children
+  jobs: List<Job> = [],                          // the same pieces, in the order of the schedule
   to_fetch: Map<PieceId, Address> = Map(),       // and who has them, or will
   to_send: Map<PieceId, List<Address>> = Map(),  // and who needs them
 }
-
-// For each piece that a member holds or is to build, which member that is and when it'll have it.
-data Placement { member: Size, ready_at: Duration }
 
 data Schedule { is_missing: List<Bool>, placements: List<Placement?> }
 
@@ -82,7 +81,15 @@ pub fn orders_for(worker: WorkerId, lineage: Lineage, census: Census) -> Orders 
     if source(census, placements[id]) == me { orders.to_send[id] = [:coordinator] }
   }
 
+  orders.jobs = in_turn(lineage, orders.to_build, placements)
   orders
+}
+
+// Pieces that take no time go before a longer one that starts at the same moment.
+fn in_turn(lineage: Lineage, ids: [PieceId], placements: [Placement?]) -> List<Job> {
+  jobs =
+    ids.map(id => Job { piece: id, done_at: placements[id]?.ready_at else panic("it's placed") })
+  jobs.sorted_by(job => (job.done_at - lineage.time_to_compute(job.piece), job.done_at))
 }
 
 spec fn is_placed_on(worker: WorkerId, census: Census, placement: Placement?) -> Bool {
@@ -113,11 +120,6 @@ fn schedule_for(lineage: Lineage, census: Census) -> Schedule {
 // A piece that's placed on no worker comes from the vault.
 fn source(census: Census, placement: Placement?) -> Address {
   if placement is some(place) { :worker(census.members[place.member].worker) } else { :coordinator }
-}
-
-// The vault has the piece, and the worker that it's placed on is still computing it.
-fn is_sooner_from_vault(census: Census, id: PieceId, placement: Placement?) -> Bool {
-  census.progress.is_durable[id] and placement is some(place) and place.ready_at > census.taken_at
 }
 
 // A piece that's still being computed isn't missing. After a cut, several members may be computing
@@ -164,9 +166,7 @@ fn place_survivors(lineage: Lineage, census: Census) -> List<Placement?> {
   placements
 }
 
-// Gives each missing piece to the member that could start it first. A tie goes to the one that has
-// most of its parents, which saves transfers, and then to the one that has crashed least. So a
-// machine that keeps crashing can't keep a piece from one that's sound and idle.
+// The planner proposes the placements, and this checks that each missing piece has one.
 fn place_missing(
   edit placements: List<Placement?>,
   lineage: Lineage,
@@ -181,24 +181,11 @@ fn place_missing(
     }
   }
 
-  var free_at = census.members.map(inventory => inventory.job?.done_at else census.taken_at)
-  for id, piece in lineage.pieces {
+  proposed = placing.place(lineage, census, placements, is_missing)
+  for id in 0..placements.size {
     if not is_missing[id] { continue }
-
-    var parents_ready_at = census.taken_at, parents_held = List.filled(free_at.size, 0)
-    for parent in piece.parents {
-      place = placements[parent] else continue
-      parents_held[place.member] += 1
-      if is_sooner_from_vault(census, parent, place) { continue }
-      parents_ready_at = max(parents_ready_at, place.ready_at)
-    }
-
-    ranks = List.filled_by(free_at.size, at => {
-      (max(free_at[at], parents_ready_at), -parents_held[at], census.members[at].worker.life)
-    })
-
-    member = ranks.find_min_by(rank => rank) else panic("a census has at least one member")
-    free_at[member] = ranks[member].0 + Duration.from_seconds(piece.seconds)
-    placements[id] = Placement { member, ready_at: free_at[member] }
+    place = proposed[id] else panic("the planner places every missing piece")
+    if place.member >= census.members.size { panic("the planner picks only members") }
+    placements[id] = place
   }
 }

@@ -1,7 +1,7 @@
 import random
 import ./model
 import ./plan
-import ./protocol { Job, Progress }
+import ./protocol { Progress }
 import ./samples {
   ann, bath_sales, bob, census_of, chairs_project, north_parts, north_total, order, recipe,
   south_parts, south_total,
@@ -19,6 +19,7 @@ test "two workers take a region each, and keep its pieces together" {
   expect orders(ann, census).to_send == Map.of_pairs([(order, [Address.coordinator])])
   expect orders(bob, census) == Orders {
     to_build: [south_total, south_parts],
+    jobs: [Job { piece: south_total, done_at: 100s }, Job { piece: south_parts, done_at: 110s }],
     to_fetch: Map.of_pairs([(bath_sales, Address.coordinator), (recipe, :coordinator)]),
     to_send: Map.of_pairs([(south_parts, [Address.worker(ann)])]),
   }
@@ -141,22 +142,34 @@ fn earliest(times: [Duration]) -> Duration { times.min() else panic("no node has
 fn waits_needlessly(lineage: Lineage, census: Census) -> Bool {
   nodes = census.members.map(member => Address.worker(member.worker))
   shares = census.members.map(member => orders_for(member.worker, lineage, census))
-  var free_at = census.members.map(member => member.job?.done_at else 0s)
   var arrivals = arrivals_in(census)
-  for id, piece in lineage.pieces {
-    builder = shares.find_where(share => share.to_build.has(id)) else continue
-    var start = free_at[builder], best_start = earliest(free_at)
-    for parent in piece.parents {
-      sender = shares[builder].to_fetch.get(parent) else nodes[builder]
-      start = max(start, arrivals[parent][sender])
-      best_start = max(best_start, earliest(arrivals[parent].values()))
-    }
-
-    if start > best_start { return true }
-    free_at[builder] = start + Duration.from_seconds(piece.seconds)
-    arrivals[id][nodes[builder]] = free_at[builder]
+  for at, share in shares {
+    expect share.jobs.map(job => job.piece).sorted() == share.to_build
+    for job in share.jobs { arrivals[job.piece][nodes[at]] = job.done_at }
   }
 
+  // When a member is idle, and when a piece waits though its parents exist.
+  var idle = List<(Duration, Duration)>(), waits = List<(Duration, Duration)>()
+  for at, share in shares {
+    var free_at = census.members[at].job?.done_at else 0s
+    for job in share.jobs {
+      var start = free_at, best_start = 0s
+      for parent in lineage.pieces[job.piece].parents {
+        sender = share.to_fetch.get(parent) else nodes[at]
+        start = max(start, arrivals[parent][sender])
+        best_start = max(best_start, earliest(arrivals[parent].values()))
+      }
+
+      expect job.done_at == start + Duration.from_seconds(lineage.pieces[job.piece].seconds)
+      idle.push((free_at, start))
+      waits.push((best_start, start))
+      free_at = job.done_at
+    }
+
+    idle.push((free_at, 1000h))
+  }
+
+  if idle.any(a => waits.any(b => max(a.0, b.0) < min(a.1, b.1))) { return true }
   census.progress.unfinished.any(id => {
     sender = shares.find_where(share => share.to_send.has(id)) else panic("a result has no sender")
     arrivals[id][nodes[sender]] > earliest(arrivals[id].values())

@@ -133,7 +133,7 @@ fn Simulation.step(edit self) {
     :recover(machine) => @recover(machine)
     :tick(node) => @tick(node)
     :alarm(id) => if edit @live_worker(id) is some(worker) {
-      worker.finish_job(next.at)
+      worker.wake(next.at)
       @flush(:worker(id))
     }
     :arrive(envelope) => @deliver(envelope)

@@ -8,6 +8,10 @@ import ./protocol { Address, Census, Envelope, Heartbeat, Inventory, Job, Messag
 import ./tables { Rows }
 import ./vault { SavedCopy }
 
+// How long a worker waits for the parents of its next job, before it starts a later one. Other
+// members count on its order, so two messages that swap places on the way shouldn't change that.
+const turn_wait = 400ms
+
 pub type Worker {
   pub readonly id: WorkerId,
   pub readonly held: Map<PieceId, Frozen<Rows>> = Map(),
@@ -15,8 +19,10 @@ pub type Worker {
   pub readonly round: Size = 0,
   lineage: Frozen<Lineage>,
   time_per_row: Duration,
-  orders: Orders? = none,    // none from a roll call until its census
-  backlog: Backlog? = none,  // what's left of the orders' pieces to build
+  orders: Orders? = none,         // none from a roll call until its census
+  backlog: Backlog? = none,       // what's left of the orders' pieces to build
+  is_alone: Bool = false,         // it's the only member of its round
+  waits_until: Duration? = none,  // when it may pass over its next job
   lease_until: Duration = 0s,
   is_durable: Frozen<List<Bool>>,    // as last heard from the coordinator
   open_results: List<PieceId> = [],  // those that it holds and has to deliver in this round
@@ -71,7 +77,9 @@ pub fn Worker.receive(edit self, now: Duration, envelope: Envelope) {
 
 fn Worker.begin_round(edit self, census: Census) {
   orders = orders_for(@id, @lineage.value, census)
-  @backlog = Backlog.new(@lineage.value, orders.to_build, @held)
+  @backlog = Backlog.new(@lineage.value, orders.jobs, @held)
+  @is_alone = census.members.size == 1
+  @waits_until = none
   @open_results = census.progress.unfinished.filter(id => orders.to_send.has(id) and @held.has(id))
   @is_durable = Frozen.of(census.progress.is_durable)
   @orders = orders
@@ -87,9 +95,13 @@ fn Worker.is_still_awaited(self, envelope: Envelope) -> Bool {
     and orders.to_fetch.get(id) == envelope.from
 }
 
-// Runs when the job's time is up.
-pub fn Worker.finish_job(edit self, now: Duration) {
-  job = @job.take() else panic("an alarm is only set for a job")
+// Runs when an alarm goes off.
+pub fn Worker.wake(edit self, now: Duration) {
+  if @job?.done_at == now { @finish_job(now) } else { @start_next_job(now) }
+}
+
+fn Worker.finish_job(edit self, now: Duration) {
+  job = @job.take() else panic("there's no job to finish")
   id = job.piece
   rows = Frozen.of(@lineage.value.compute(id, @held)) catch _ {
     fail TooLarge { piece: @lineage.value.name(id) }
@@ -109,9 +121,17 @@ pub fn Worker.finish_job(edit self, now: Duration) {
 fn Worker.start_next_job(edit self, now: Duration) {
   if @job is not none or now >= @lease_until { return }
   edit backlog = @backlog else return
-  id = backlog.take_ready() else return
+  is_in_turn = not backlog.is_ready_out_of_turn()
+  if not is_in_turn and not @is_alone {
+    until = @waits_until else (now + turn_wait)
+    if @waits_until is none { @outbox.alarm = until }
+    @waits_until = until
+    if now < until { return }
+  }
 
-  done_at = now + Duration.from_seconds(@lineage.pieces[id].seconds)
+  id = backlog.take_ready()?.piece else return
+  if is_in_turn { @waits_until = none }
+  done_at = now + @lineage.value.time_to_compute(id)
   @job = Job { piece: id, done_at }
   @outbox.alarm = done_at
   @outbox.events.push(:started(@id, id))

@@ -1,0 +1,120 @@
+// Decides who builds each missing piece, and when. It plays the round forward in time, so that no
+// member is left idle while a piece could start. Messages and transfers count as taking no time.
+import ./lineage { Lineage, PieceId }
+import ./protocol { Census }
+
+// For each piece that a member holds or is to build, which member that is and when it'll have it.
+pub data Placement { member: Size, ready_at: Duration }
+
+// A missing piece whose parents have all been placed, and when the last of them will be ready.
+data Candidate { startable_at: Duration, piece: PieceId }
+
+type Planner {
+  lineage: read Lineage,
+  census: read Census,
+  placements: List<Placement?>,
+  free_at: List<Duration>,        // by member
+  parents_unplaced: List<Size>,   // by piece
+  children: List<List<PieceId>>,  // the missing children of each missing piece
+  upcoming: Heap<Candidate> = Heap(),
+  startable: Heap<PieceId> = Heap(),
+  now: Duration,
+}
+
+// The vault has the piece, and the worker that it's placed on is still computing it.
+pub fn is_sooner_from_vault(census: Census, id: PieceId, placement: Placement?) -> Bool {
+  census.progress.is_durable[id] and placement is some(place) and place.ready_at > census.taken_at
+}
+
+// Returns the placements of the survivors, with one added for each missing piece.
+pub fn place(
+  lineage: Lineage,
+  census: Census,
+  take survivors: List<Placement?>,
+  is_missing: [Bool],
+) -> List<Placement?> {
+  var planner = Planner {
+    lineage,
+    census,
+    placements: survivors,
+    free_at: census.members.map(inventory => inventory.job?.done_at else census.taken_at),
+    parents_unplaced: List.filled(is_missing.size, 0),
+    children: List.filled(is_missing.size, []),
+    now: census.taken_at,
+  }
+
+  for id in 0..is_missing.size {
+    if is_missing[id] { planner.add(id, is_missing) }
+  }
+
+  while planner.next_piece() is some(id) { planner.assign(id, planner.best_member(id)) }
+  take planner.placements
+}
+
+fn Planner.add(edit self, id: PieceId, is_missing: [Bool]) {
+  lineage = @lineage
+  for parent in lineage.pieces[id].parents {
+    if not is_missing[parent] { continue }
+    @parents_unplaced[id] += 1
+    @children[parent].push(id)
+  }
+
+  if @parents_unplaced[id] == 0 { @add_candidate(id) }
+}
+
+fn Planner.add_candidate(edit self, id: PieceId) {
+  var startable_at = @now
+  for parent in @lineage.pieces[id].parents {
+    placement = @placements[parent] else continue
+    if is_sooner_from_vault(@census, parent, placement) { continue }
+    startable_at = max(startable_at, placement.ready_at)
+  }
+
+  if startable_at == @now {
+    @startable.push(id, is_earlier)
+  } else {
+    @upcoming.push(Candidate { startable_at, piece: id }, is_sooner)
+  }
+}
+
+// Moves on to when a member is free and a piece can start, and returns the earliest such piece. So
+// an earlier revision goes before a later one.
+fn Planner.next_piece(edit self) -> PieceId? {
+  if @startable.is_empty() { @now = (try @upcoming.peek()).startable_at }
+  @now = max(@now, @free_at.min() else panic("a census has at least one member"))
+  while @upcoming.peek() is some(candidate) and candidate.startable_at <= @now {
+    @startable.push(candidate.piece, is_earlier)
+    @upcoming.pop(is_sooner)
+  }
+
+  @startable.pop(is_earlier)
+}
+
+// Picks the free member that has most of the piece's parents, which saves transfers, and then the
+// one that has crashed least. So a machine that keeps crashing can't keep a piece from one that's
+// sound and idle.
+fn Planner.best_member(self, id: PieceId) -> Size {
+  var parents_held = List.filled(@free_at.size, 0)
+  for parent in @lineage.pieces[id].parents {
+    if @placements[parent] is some(placement) { parents_held[placement.member] += 1 }
+  }
+
+  ranks = List.filled_by(@free_at.size, at => {
+    (@free_at[at] > @now, -parents_held[at], @census.members[at].worker.life)
+  })
+
+  ranks.find_min_by(rank => rank) else panic("a census has at least one member")
+}
+
+fn Planner.assign(edit self, id: PieceId, member: Size) {
+  @free_at[member] = @now + @lineage.time_to_compute(id)
+  @placements[id] = Placement { member, ready_at: @free_at[member] }
+  for child in replace(edit @children[id], []) {
+    @parents_unplaced[child] -= 1
+    if @parents_unplaced[child] == 0 { @add_candidate(child) }
+  }
+}
+
+fn is_earlier(a: PieceId, b: PieceId) -> Bool { a < b }
+
+fn is_sooner(a: Candidate, b: Candidate) -> Bool { a.startable_at < b.startable_at }
