@@ -61,6 +61,8 @@
   and then to the one that has crashed least. Transfer times aren't counted in this.
 - A worker waits up to 0.4 seconds for the parents of its next piece, before it starts a later one.
   If it's the only worker, it doesn't wait.
+- If slow transfers leave one worker idle while a piece waits for another, the heartbeats show it and
+  the work is shared out again. That isn't done if sending its parents would take longer than waiting.
 - If several workers are computing a piece, it's taken from the first to finish, and the others
   carry on. If the vault has a copy, that's read in place of waiting for another worker to finish.
 - Workers have unlimited memory, and compute one piece at a time.

@@ -36,6 +36,8 @@ pub fn Backlog.supply(edit self, parent: PieceId) {
   }
 }
 
+pub fn Backlog.first_ready(self) -> Job? { @jobs[try @ready.peek()] }
+
 // A job has all of its parents, but one that's scheduled before it doesn't.
 pub fn Backlog.is_ready_out_of_turn(self) -> Bool {
   @ready.peek() is some(turn) and turn != @next_turn

@@ -4,7 +4,7 @@ import ./copies
 import ./journal { Outbox }
 import ./lineage { Lineage, PieceId }
 import ./protocol {
-  Address, Census, Envelope, Heartbeat, Inventory, Lease, Message, Progress, WorkerId,
+  Address, Census, Envelope, Heartbeat, Inventory, Lease, Load, Message, Progress, WorkerId,
 }
 import ./revisions { Revisions }
 import ./splitting { Release }
@@ -21,6 +21,7 @@ data Member {
   patience: Duration = initial_patience,
   is_written_off: Bool = false,
   inventory: Inventory? = none,  // its answer to this round's roll call
+  load: Load = :busy,
 }
 
 pub type Coordinator {
@@ -99,7 +100,12 @@ pub fn Coordinator.tick(edit self, now: Duration) {
     lost_any = true
   }
 
-  if lost_any { @call_round() }
+  if lost_any or @is_unbalanced(now) { @call_round() }
+}
+
+fn Coordinator.is_unbalanced(self, now: Duration) -> Bool {
+  @roster.any((_, member) => member.load is :backed_up(until) and now < until)
+    and @roster.any((_, member) => member.load is :idle)
 }
 
 pub fn Coordinator.receive(edit self, now: Duration, envelope: Envelope) {
@@ -154,7 +160,11 @@ fn Coordinator.members(self) -> List<WorkerId> {
 fn Coordinator.call_round(edit self) {
   @round += 1
   @census = none
-  for _, edit member in @roster { member.inventory = none }
+  for _, edit member in @roster {
+    member.inventory = none
+    member.load = :busy
+  }
+
   for worker in @members() { @send(worker, :roll_call) }
 }
 
@@ -163,6 +173,7 @@ fn Coordinator.answer_heartbeat(edit self, now: Duration, worker: WorkerId, hear
   until = heartbeat.sent_at + @roster[worker.machine].patience
   is_durable = @durable_flags()
   @send(worker, :lease(Lease { until, is_durable }))
+  @roster[worker.machine].load = heartbeat.load
 
   inventory = heartbeat.inventory else return
   if @census is some(census) { return @send(worker, :census(census)) }

@@ -141,3 +141,15 @@ test "an outdated piece is declined though it fits, and a late request for it st
   expect outbox.envelopes.map(each => each.message) == [:offer_settled(south_total)]
   expect coordinator.hear(3s, bob, 2, :fetch([south_total])) == Outbox {}
 }
+
+test "a new round is called if one member is idle while another is backed up" {
+  (load, until, calls) = each((Load.idle, 11s, 2), (Load.idle, 10s, 0), (Load.busy, 11s, 0))
+  var coordinator = working_coordinator()
+  for (worker, reported) in [(ann, load), (bob, Load.backed_up(until))] {
+    heartbeat = Heartbeat { sent_at: 5s, inventory: none, load: reported }
+    _ = coordinator.hear(5s, worker, 1, :heartbeat(heartbeat))
+  }
+
+  coordinator.tick(10s)
+  expect coordinator.take_outbox().envelopes.count(each => each.message is :roll_call) == calls
+}

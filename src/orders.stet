@@ -9,6 +9,7 @@ pub data Orders {
   jobs: List<Job> = [],                          // the same pieces, in the order of the schedule
   to_fetch: Map<PieceId, Address> = Map(),       // and who has them, or will
   to_send: Map<PieceId, List<Address>> = Map(),  // and who needs them
+  due_at: Map<PieceId, Duration> = Map(),        // for those to fetch that aren't built yet
 }
 
 data Schedule { is_missing: List<Bool>, placements: List<Placement?> }
@@ -71,6 +72,11 @@ pub fn orders_for(worker: WorkerId, lineage: Lineage, census: Census) -> Orders 
       if holder == builder { continue }
       if is_sooner_from_vault(census, parent, placements[parent]) { holder = :coordinator }
       if builder == me { orders.to_fetch[parent] = holder }
+      if builder == me and holder is :worker(_) and placements[parent] is some(place) {
+        is_built = not is_missing[parent] and place.ready_at <= census.taken_at
+        if not is_built { orders.due_at[parent] = place.ready_at }
+      }
+
       if holder == me {
         orders.to_send.get_or_insert(parent, []).push_unique(builder)
       }

@@ -30,7 +30,14 @@ pub type Message =
   | offer_settled(PieceId)        // says that it was saved or declined
 
 // It carries an inventory from a roll call until the census arrives.
-pub data Heartbeat { sent_at: Duration, inventory: Inventory? }
+pub data Heartbeat { sent_at: Duration, inventory: Inventory?, load: Load = :busy }
+
+// A schedule leaves out the time that transfers take, so a round can drift away from it. If one
+// member is idle while another is backed up, a new round shares out the work again.
+pub type Load =
+  | idle
+  | busy                        // or about to be
+  | backed_up(until: Duration)  // until then, another member could start one of its pieces sooner
 
 pub data Inventory { worker: WorkerId, held: List<PieceId>, job: Job? = none }
 

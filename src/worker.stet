@@ -4,13 +4,17 @@ import ./copies
 import ./journal { Outbox }
 import ./lineage { Lineage, PieceId }
 import ./orders { Orders, orders_for }
-import ./protocol { Address, Census, Envelope, Heartbeat, Inventory, Job, Message, WorkerId }
+import ./protocol { Address, Census, Envelope, Heartbeat, Inventory, Job, Load, Message, WorkerId }
 import ./tables { Rows }
 import ./vault { SavedCopy }
 
 // How long a worker waits for the parents of its next job, before it starts a later one. Other
 // members count on its order, so two messages that swap places on the way shouldn't change that.
 const turn_wait = 400ms
+
+// How long after starting or finishing a job a worker's load counts, so that a piece which is just
+// being handed over doesn't make anyone look idle.
+const settling_time = 1s
 
 pub type Worker {
   pub readonly id: WorkerId,
@@ -22,6 +26,9 @@ pub type Worker {
   orders: Orders? = none,         // none from a roll call until its census
   backlog: Backlog? = none,       // what's left of the orders' pieces to build
   is_alone: Bool = false,         // it's the only member of its round
+  is_starting: Bool = false,      // its first job of the round waits only for transfers
+  changed_at: Duration = 0s,      // when it last started or finished a job
+  has_news: Bool = false,         // it has started or gained a piece since the census
   waits_until: Duration? = none,  // when it may pass over its next job
   lease_until: Duration = 0s,
   is_durable: Frozen<List<Bool>>,    // as last heard from the coordinator
@@ -79,6 +86,9 @@ fn Worker.begin_round(edit self, census: Census) {
   orders = orders_for(@id, @lineage.value, census)
   @backlog = Backlog.new(@lineage.value, orders.jobs, @held)
   @is_alone = census.members.size == 1
+  @is_starting = orders.jobs.first() is some(job)
+    and not @lineage.pieces[job.piece].parents.any(id => orders.due_at.has(id))
+  @has_news = false
   @waits_until = none
   @open_results = census.progress.unfinished.filter(id => orders.to_send.has(id) and @held.has(id))
   @is_durable = Frozen.of(census.progress.is_durable)
@@ -108,6 +118,7 @@ fn Worker.finish_job(edit self, now: Duration) {
   }
 
   @hold(id, rows)
+  @changed_at = now
   @outbox.events.push(:built(@id, id))
   for consumer in @consumers(id) {
     @send(consumer, :piece(id, rows))
@@ -133,6 +144,9 @@ fn Worker.start_next_job(edit self, now: Duration) {
   if is_in_turn { @waits_until = none }
   done_at = now + @lineage.value.time_to_compute(id)
   @job = Job { piece: id, done_at }
+  @changed_at = now
+  @is_starting = false
+  @has_news = true
   @outbox.alarm = done_at
   @outbox.events.push(:started(@id, id))
 }
@@ -147,6 +161,7 @@ fn Worker.accept(edit self, id: PieceId, rows: Frozen<Rows>, from: Address) {
 
 fn Worker.hold(edit self, id: PieceId, rows: Frozen<Rows>) {
   @held[id] = rows
+  @has_news = true
   if edit @backlog is some(backlog) { backlog.supply(id) }
 }
 
@@ -184,7 +199,18 @@ fn Worker.send_heartbeat(edit self, now: Duration) {
     none
   }
 
-  @send(:coordinator, :heartbeat(Heartbeat { sent_at: now, inventory }))
+  @send(:coordinator, :heartbeat(Heartbeat { sent_at: now, inventory, load: @load(now) }))
+}
+
+// It's idle or backed up only if a new round could change that.
+fn Worker.load(self, now: Duration) -> Load {
+  backlog = @backlog else return :busy
+  if now < @changed_at + settling_time { return :busy }
+  job = @job else return if @is_starting { :busy } else { :idle }
+  if not @has_news { return :busy }
+  waiting = backlog.first_ready() else return :busy
+  rows = @lineage.pieces[waiting.piece].parents.map(id => @held[id].value.size).max() else 0
+  :backed_up(job.done_at - @time_per_row * rows - settling_time)
 }
 
 fn Worker.send_if_held(edit self, to: Address, id: PieceId) {
