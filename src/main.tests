@@ -1149,3 +1149,91 @@ test "the order in which messages arrive doesn't cost a recovery five minutes" w
     }
   })
 }
+
+// Returns a plan in which 50 rows of sales travel to worker 1 while it computes the trend.
+fn slow_sales(workers: Int, ms_per_row: Int, revisions: Str = "") -> Text {
+  rows = List.filled_by(50, at => "[\"s{at}\", 1]")
+  total = step("all", 10, `"op": "total", "of": "demand", "by": []`)
+  """
+    \{ "workers": {workers}, "budget_rows": 0, "transfer_ms_per_row": {ms_per_row},
+      "inputs": [
+        \{ "name": "sales", "columns": ["store"], "rows": [{rows.join(", ")}] },
+        \{ "name": "market", "columns": [], "rows": [[2]] }],
+      "steps": [{trend}, {demand}, {total}],
+      "revisions": [{revisions}] }
+    """
+}
+
+test "a transfer to a busy worker carries on through two other workers' crashes" with scenarios {
+  expected = """
+    Forecast all, revision 1, ready at 0:10:40
+    quantity
+         100
+
+    Copies, with a budget of 0 rows: none
+
+    Recomputed after 2 crashes and 0 lost transfers: nothing
+
+    Finished at 0:10:40. An undisturbed run gives the same figures at 0:10:40.
+    Workers computed for 0:10:20 in all.
+
+    """
+
+  with_plan(slow_sales(workers: 3, ms_per_row: 10_000), () => {
+    expect run_command("plan --crash 2@460 --crash 3@480 --delay 0")
+      == CommandResult { stdout: expected }
+  })
+}
+
+test "it carries on through a crash and a revision" with scenarios {
+  expected = """
+    Forecast all, revision 1, ready at 0:10:40
+    quantity
+         100
+
+    Forecast all, revision 2, ready at 0:10:40
+    quantity
+         100
+
+    Copies, with a budget of 0 rows: none
+
+    Recomputed after 1 crash and 0 lost transfers: nothing
+
+    Finished at 0:10:40. An undisturbed run gives the same figures at 0:10:40.
+    Workers computed for 0:10:20 in all.
+
+    """
+
+  revision = `{ "at_seconds": 495, "changes": { "sales": [["s0", 1]] } }`
+  with_plan(slow_sales(workers: 2, ms_per_row: 10_000, revisions: revision), () => {
+    expect run_command("plan --crash 2@490 --delay 0") == CommandResult { stdout: expected }
+  })
+}
+
+test "a busy worker asks again for a lost transfer" with scenarios {
+  expected = """
+    Forecast all, revision 1, ready at 0:10:24
+    quantity
+         100
+
+    Copies, with a budget of 0 rows: none
+
+    Recomputed after 0 crashes and 1 lost transfer: nothing
+
+    Finished at 0:10:24. An undisturbed run gives the same figures at 0:10:24.
+    Workers computed for 0:10:20 in all.
+
+    """
+
+  with_plan(slow_sales(workers: 1, ms_per_row: 2000), () => {
+    expect run_command("plan --cut 1@3+1 --delay 0") == CommandResult { stdout: expected }
+  })
+}
+
+test "random losses hardly delay a transfer to a busy worker" with scenarios {
+  with_plan(slow_sales(workers: 2, ms_per_row: 2000), () => {
+    for seed in 1..=40 {
+      expect seconds_after("ready at", run_command("plan --loss 10 --seed {seed}").stdout) <= 680
+    }
+  })
+}
