@@ -475,6 +475,83 @@ test "otherwise, it's idle only for as long as messages, transfers and noticing 
   expect idle_seeds == []
 }
 
+fn Simulation.holds(self, worker: WorkerId, id: PieceId) -> Bool {
+  @live_worker(worker) is some(live) and live.held.has(id)
+}
+
+// Returns the piece and its receiver, if that's what is to arrive.
+fn transfer_in(next: Scheduled) -> (PieceId, WorkerId)? {
+  :arrive(Envelope { to: :worker(to), message: :piece(id, _), .. }) =
+    next.happening else return none
+  (id, to)
+}
+
+test "by the time that a slow piece arrives, it has been sent again every five seconds" {
+  set_time_limit(120s)
+  instant = Faults { network: Conditions { max_delay_ms: 0 } }
+  var silent_seeds = List<Int>(), to_busy_workers = 0
+  for seed in 0..300 {
+    var sample = make_slow_plan(seed, 21s)
+    sample.revisions.truncate(1)
+    var simulation = Simulation.new(sample, splitting.split(sample), instant)
+    while not simulation.is_over() {
+      transfer = transfer_in(simulation.agenda.peek() else panic("there's always a tick to come"))
+      is_new = transfer is some((id, to)) and not simulation.holds(to, id)
+      simulation.step()
+      (id, to) = transfer else continue
+      worker = simulation.live_worker(to) else panic("nobody crashes")
+      if not is_new or not worker.held.has(id) { continue }
+      if worker.job is not none { to_busy_workers += 1 }
+
+      repeats = simulation.agenda.unordered().count(next => transfer_in(next) == transfer)
+      travel_time = sample.time_per_row * worker.held[id].value.size
+      if heartbeat_interval * (repeats + 1) < travel_time { silent_seeds.push_unique(seed) }
+    }
+  }
+
+  expect silent_seeds == []
+  expect to_busy_workers >= 100
+}
+
+test "a piece that reaches its worker isn't thrown away, whatever happens to bystanders" {
+  set_time_limit(120s)
+  var wasteful_seeds = List<Int>()
+  for seed in 0..200 {
+    // Two bystanders are hardly ever up, so each roll call waits for one of them.
+    var sample = Plan { ..make_slow_plan(seed, 21s), workers: 3 }, rng = random.stream(seed, 2)
+    sample.revisions.truncate(1)
+    var crashes = List<Outage>()
+    for machine in 2..=3 {
+      for start in rng.below(20)..600 by 20 {
+        crashes.push(Outage { machine, start: u32(start), length: 18 })
+      }
+    }
+
+    var simulation = Simulation.new(sample, splitting.split(sample), Faults { crashes })
+    var arrived_at = Map<PieceId, Duration>(), census_at = 0s
+    while not simulation.is_over() {
+      transfer = transfer_in(simulation.agenda.peek() else panic("there's always a tick to come"))
+      simulation.step()
+      if transfer is some((id, to))
+          and to == samples.ann
+          and simulation.lineage.value.is_original(id) {
+        _ = arrived_at.get_or_insert(id, simulation.now)
+      }
+
+      if simulation.journal.last() is some(Entry { at, event: :round_began(_, _) }) {
+        census_at = at
+      }
+
+      if simulation.now < census_at + 1s { continue }
+      if arrived_at.any((id, at) => at < census_at and not simulation.holds(samples.ann, id)) {
+        wasteful_seeds.push_unique(seed)
+      }
+    }
+  }
+
+  expect wasteful_seeds == []
+}
+
 // The time that the first forecast takes if nothing is done in parallel, and each transfer waits
 // for two heartbeats.
 fn one_at_a_time(sample: Plan) -> Duration {
