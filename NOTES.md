@@ -35,8 +35,9 @@
 - The vault never acts on a revision that hasn't arrived, so a larger budget may do worse. If all of
   the furniture plan's workers crash at second 1000, recomputing takes 0:12:40 with a budget of 3,
   and 0:22:40 with 6 or 0.
-- A slow transfer is asked for again every five seconds while it's on its way. So `--loss` hardly
-  delays a large piece, and each lost repeat is counted, even if the first attempt arrives.
+- A slow transfer is asked for again every five seconds while it's on its way, whether its receiver
+  is busy or idle. So `--loss` hardly delays a large piece, and each lost repeat is counted, even if
+  the first attempt arrives.
 - Idle time is simulated, with every heartbeat, since lost ones get workers written off.
 - "Time spared" is workers' computing time, and not how much sooner the forecast came. Transfers
   aren't counted. An ancestor that two copies share is credited to the one that's read first, and a
@@ -55,7 +56,7 @@
   attempt is counted in the report. A worker that's out of touch for long enough to be written off
   stops offering copies until it's back.
 - A transfer carries on through a revision or a change of members, if its receiver still needs the
-  piece from that sender.
+  piece, and it isn't counted as missing.
 - Whenever a worker is free and a needed piece could start, it's given one. Earlier revisions go
   first, and then earlier steps. Among free workers, a piece goes to the one with most of its parents,
   and then to the one that has crashed least. Transfer times aren't counted in this.

@@ -21,6 +21,7 @@ data Member {
   patience: Duration = initial_patience,
   is_written_off: Bool = false,
   inventory: Inventory? = none,  // its answer to this round's roll call
+  is_counted: Bool = false,      // in the latest census
   load: Load = :busy,
 }
 
@@ -117,17 +118,19 @@ pub fn Coordinator.receive(edit self, now: Duration, envelope: Envelope) {
   match envelope.message {
     :heartbeat(heartbeat) if is_current => @answer_heartbeat(now, worker, heartbeat)
     :heartbeat(_) => @send(worker, :roll_call)
-    :fetch(ids) => if is_current { @serve(worker, ids) }
+    :fetch(ids) => if not @serve(worker, ids) and is_current and @census is not none {
+      @call_round()
+    }
 
-    // Whichever round a piece was sent in, a member has it, so the census doesn't count it as
-    // missing. During a roll call, some member may still follow orders that do, so the piece has to
-    // be sent again later.
-    :piece(id, rows) => if @census is not none { @accept_result(id, rows) }
-    :offer(id, offered) => if @census is not none {
+    // Whichever round a piece was sent in, the latest census doesn't count it as missing if it
+    // counts its sender. Any other worker has to send it again later.
+    :piece(id, rows) => if @roster[worker.machine].is_counted { @accept_result(id, rows) }
+    :offer(id, offered) => if @roster[worker.machine].is_counted {
       if not @vault.copies.has(id) { @consider_offer(id, offered) }
       @send(worker, :offer_settled(id))
     }
-    :roll_call | :census(_) | :lease(_) | :offer_settled(_) => panic("only workers are sent these")
+    :roll_call | :census(_) | :lease(_) | :ready(_) | :offer_settled(_) =>
+      panic("only workers are sent these")
   }
 }
 
@@ -188,19 +191,23 @@ fn Coordinator.take_census(edit self, now: Duration) {
   progress = Progress { is_durable: @worst_case.is_durable, unfinished: @unfinished.keys() }
   census = Frozen.of(Census { taken_at: now, members, progress: Frozen.of(progress) })
   @census = census
+  for _, edit member in @roster { member.is_counted = member.inventory is not none }
   @outbox.events.push(:round_began(@round, census))
   for worker in @members() { @send(worker, :census(census)) }
 }
 
-// A copy may have been evicted since the census. Then it's missing, and takes a new round, unless
-// it's outdated and the request is only a late repeat.
-fn Coordinator.serve(edit self, worker: WorkerId, ids: [PieceId]) {
+// Returns false if a copy has been evicted since the census. Then it's missing, unless it's
+// outdated and the request is only a late repeat.
+fn Coordinator.serve(edit self, worker: WorkerId, ids: [PieceId]) -> Bool {
+  var has_all = true
   for id in ids {
     match @vault.get(id) {
       some(rows) => @send(worker, :piece(id, rows))
-      none => if not @revisions.is_outdated(id) { return @call_round() }
+      none => if not @revisions.is_outdated(id) { has_all = false }
     }
   }
+
+  has_all
 }
 
 fn Coordinator.accept_result(edit self, id: PieceId, rows: Frozen<Rows>) {

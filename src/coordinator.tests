@@ -86,14 +86,24 @@ test "a member's result or offer is taken even if it outlasts its round" {
   expect coordinator.hear(3s, ann, 1, result).events == []
 }
 
-test "a result or an offer is left unanswered during a roll call" {
+test "a result or an offer is left unanswered until a census has counted its worker" {
   var coordinator = new_coordinator()
   message = each(offer(north_total), Message.piece(order, rows_of_size(2)))
   expect coordinator.hear(1s, ann, each(0, 1), message) == Outbox {}
 }
 
-test "a request from an earlier round is ignored" {
+test "a member's result or offer is taken during a roll call" {
   var coordinator = working_coordinator()
+  coordinator.publish(chairs_project().releases[1])
+  _ = coordinator.take_outbox()
+  expect coordinator.hear(1s, ann, 1, offer(north_total)).events == [:saved(north_total, 1)]
+  expect coordinator.finish_first_forecast() == [:delivered(order)]
+}
+
+test "a request from an earlier round is served, but starts no round if its copy is gone" {
+  var coordinator = working_coordinator()
+  served = coordinator.hear(1s, ann, 0, :fetch([samples.recipe])).envelopes
+  expect served is [Envelope { message: :piece(id, _), .. }] and id == samples.recipe
   expect coordinator.hear(1s, ann, 0, :fetch([north_total])) == Outbox {}
 }
 

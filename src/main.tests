@@ -50,8 +50,8 @@ test "the totals add up every copy and every recomputed piece" with scenarios {
     piece               rows  now      reads   spared
     regional[south] r1     1  evicted      1  0:01:40
     regional[north] r1     1  kept         1  0:01:40
-    parts[south] r1        2  evicted      0  0:00:00
     parts[north] r1        2  kept         1  0:01:50
+    parts[south] r1        2  evicted      0  0:00:00
     regional[south] r2     1  kept         0  0:00:00
     parts[south] r2        2  kept         0  0:00:00
     total                  6  kept            0:05:10
@@ -558,8 +558,8 @@ test "the trials have the user's losses, and seeds that count up from the user's
   expected = """
     Trials: 8. Finished with every budget: 8.
     budget  gave up  mean computing  mean wait  longest wait
-         0        0         0:17:32    0:09:32       0:15:40
-         2        0         0:16:54    0:08:56       0:14:10
+         0        0         0:17:34    0:09:36       0:15:40
+         2        0         0:17:09    0:09:13       0:14:10
     Choose --budget 2
     Repeat its longest wait with --seed 13 --crash 1@1400
 

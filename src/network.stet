@@ -71,6 +71,12 @@ fn rows_in(message: Message) -> Size {
   match message {
     :piece(_, rows) => rows.value.size
     :offer(_, offered) => offered.rows.value.size
-    :heartbeat(_) | :roll_call | :census(_) | :lease(_) | :fetch(_) | :offer_settled(_) => 0
+    :heartbeat(_)
+      | :roll_call
+      | :census(_)
+      | :lease(_)
+      | :fetch(_)
+      | :ready(_)
+      | :offer_settled(_) => 0
   }
 }

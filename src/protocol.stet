@@ -3,9 +3,10 @@
 // Work is done in rounds. The coordinator calls a new one whenever a worker appears or disappears,
 // or a revision arrives. Every member stops taking on work and reports what it holds, and the
 // coordinator sends all of them the same census. From that, each traces backward to the same
-// missing pieces, and takes its share. Messages from other rounds are ignored, so that a piece
-// which was counted as missing can't turn up late. But a transfer may take longer than a round, so
-// a piece is still taken if the census shows that its sender has it.
+// missing pieces, and takes its share.
+//
+// Transfers carry on from one round to the next. A piece that arrives during a roll call is set
+// aside until the census, so that one which was counted as missing can't turn up late.
 import ./lineage { PieceId }
 import ./tables { Rows }
 import ./vault { SavedCopy }
@@ -25,6 +26,7 @@ pub type Message =
   | census(Frozen<Census>)        // starts a round's work
   | lease(Lease)                  // answers a heartbeat
   | fetch(List<PieceId>)          // asks for pieces, of a worker or of the vault
+  | ready(PieceId)                // says that a piece was built ahead of schedule
   | piece(PieceId, Frozen<Rows>)  // answers a fetch, or passes on a piece that's just been built
   | offer(PieceId, SavedCopy)     // asks for a durable copy
   | offer_settled(PieceId)        // says that it was saved or declined

@@ -5,6 +5,7 @@ import ./journal { Outbox }
 import ./lineage { Lineage, PieceId }
 import ./orders { Orders, orders_for }
 import ./protocol { Address, Census, Envelope, Heartbeat, Inventory, Job, Load, Message, WorkerId }
+import ./requests { Requests }
 import ./tables { Rows }
 import ./vault { SavedCopy }
 
@@ -23,12 +24,16 @@ pub type Worker {
   pub readonly round: Size = 0,
   lineage: Frozen<Lineage>,
   time_per_row: Duration,
-  orders: Orders? = none,         // none from a roll call until its census
-  backlog: Backlog? = none,       // what's left of the orders' pieces to build
-  is_alone: Bool = false,         // it's the only member of its round
-  is_starting: Bool = false,      // its first job of the round waits only for transfers
-  changed_at: Duration = 0s,      // when it last started or finished a job
-  has_news: Bool = false,         // it has started or gained a piece since the census
+  is_paused: Bool = true,  // from a roll call until its census
+  orders: Orders = Orders {},
+  backlog: Backlog,  // what's left of the orders' pieces to build
+  requests: Requests,  // and of their pieces to fetch
+  early_jobs: List<Job> = [],  // those that it's doing sooner than this, their scheduled time
+  set_aside: Map<(PieceId, Address), Frozen<Rows>> = Map(),  // what arrived while it was paused
+  is_alone: Bool = false,  // it's the only member of its round
+  is_starting: Bool = false,  // its first job of the round waits only for transfers
+  changed_at: Duration = 0s,  // when it last started or finished a job
+  has_news: Bool = false,  // it has started or gained a piece since the census
   waits_until: Duration? = none,  // when it may pass over its next job
   lease_until: Duration = 0s,
   is_durable: Frozen<List<Bool>>,    // as last heard from the coordinator
@@ -41,7 +46,8 @@ pub data TooLarge { piece: Text }
 
 pub fn Worker.new(id: WorkerId, lineage: Frozen<Lineage>, time_per_row: Duration) -> Worker {
   is_durable = Frozen.of(List.filled(lineage.pieces.size, false))
-  Worker { id, lineage, time_per_row, is_durable }
+  backlog = Backlog.new(lineage.value, [], Map())
+  Worker { id, lineage, time_per_row, backlog, requests: Requests.new(Orders {}), is_durable }
 }
 
 pub fn Worker.take_outbox(edit self) -> Outbox { replace(edit @outbox, Outbox {}) }
@@ -49,7 +55,8 @@ pub fn Worker.take_outbox(edit self) -> Outbox { replace(edit @outbox, Outbox {}
 // Runs at every heartbeat interval, and repeats whatever hasn't been answered.
 pub fn Worker.tick(edit self, now: Duration) {
   @send_heartbeat(now)
-  if @job is none { @fetch_parents() }
+  @fetch_parents(now)
+  @announce_early_pieces(now)
 
   // With no lease, it may be cut off for good, so its offers wait until it's back in touch.
   if now >= @lease_until { return }
@@ -59,22 +66,27 @@ pub fn Worker.tick(edit self, now: Duration) {
 pub fn Worker.receive(edit self, now: Duration, envelope: Envelope) {
   if envelope.message is :roll_call and envelope.round > @round {
     @round = envelope.round
-    @orders = none
-    @backlog = none
-    @open_results.clear()
+    @is_paused = true
   }
 
-  if envelope.round != @round and not @is_still_awaited(envelope) { return }
+  is_current = envelope.round == @round
   match envelope.message {
-    :roll_call => @send_heartbeat(now)
-    :census(census) => if @orders is none { @begin_round(census.value) }
-    :lease(lease) => {
+    :roll_call => if is_current { @send_heartbeat(now) }
+    :census(census) => if is_current and @is_paused { @begin_round(now, census.value) }
+    :lease(lease) => if is_current {
       @lease_until = max(@lease_until, lease.until)
       @is_durable = lease.is_durable
       @send_results()
     }
     :fetch(ids) => for id in ids { @send_if_held(envelope.from, id) }
-    :piece(id, rows) => @accept(id, rows, envelope.from)
+    :ready(id) => if @orders.to_fetch.get(id) == envelope.from and not @held.has(id) {
+      if @requests.open_early(id) { @send(envelope.from, :fetch([id])) }
+    }
+    :piece(id, rows) => if @is_paused {
+      @set_aside[(id, envelope.from)] = rows
+    } else {
+      @accept(id, rows, envelope.from)
+    }
     :offer_settled(id) => @open_offers.swap_remove(id)
     :heartbeat(_) | :offer(_, _) => panic("only the coordinator is sent these")
   }
@@ -82,27 +94,23 @@ pub fn Worker.receive(edit self, now: Duration, envelope: Envelope) {
   @start_next_job(now)
 }
 
-fn Worker.begin_round(edit self, census: Census) {
+fn Worker.begin_round(edit self, now: Duration, census: Census) {
   orders = orders_for(@id, @lineage.value, census)
   @backlog = Backlog.new(@lineage.value, orders.jobs, @held)
+  @requests = Requests.new(orders)
+  @is_paused = false
   @is_alone = census.members.size == 1
   @is_starting = orders.jobs.first() is some(job)
     and not @lineage.pieces[job.piece].parents.any(id => orders.due_at.has(id))
   @has_news = false
   @waits_until = none
+  @early_jobs.clear()
   @open_results = census.progress.unfinished.filter(id => orders.to_send.has(id) and @held.has(id))
   @is_durable = Frozen.of(census.progress.is_durable)
   @orders = orders
-  @fetch_parents()
+  for (id, from), rows in replace(edit @set_aside, Map()) { @accept(id, rows, from) }
+  @fetch_parents(now)
   @send_results()
-}
-
-// A transfer may outlast its round. If the orders still name its sender as the source, this round
-// doesn't count the piece as missing.
-fn Worker.is_still_awaited(self, envelope: Envelope) -> Bool {
-  envelope.message is :piece(id, _)
-    and @orders is some(orders)
-    and orders.to_fetch.get(id) == envelope.from
 }
 
 // Runs when an alarm goes off.
@@ -130,9 +138,8 @@ fn Worker.finish_job(edit self, now: Duration) {
 }
 
 fn Worker.start_next_job(edit self, now: Duration) {
-  if @job is not none or now >= @lease_until { return }
-  edit backlog = @backlog else return
-  is_in_turn = not backlog.is_ready_out_of_turn()
+  if @is_paused or @job is not none or now >= @lease_until { return }
+  is_in_turn = not @backlog.is_ready_out_of_turn()
   if not is_in_turn and not @is_alone {
     until = @waits_until else (now + turn_wait)
     if @waits_until is none { @outbox.alarm = until }
@@ -140,9 +147,11 @@ fn Worker.start_next_job(edit self, now: Duration) {
     if now < until { return }
   }
 
-  id = backlog.take_ready()?.piece else return
+  scheduled = @backlog.take_ready() else return
+  id = scheduled.piece
   if is_in_turn { @waits_until = none }
   done_at = now + @lineage.value.time_to_compute(id)
+  if done_at < scheduled.done_at and @orders.to_send.has(id) { @early_jobs.push(scheduled) }
   @job = Job { piece: id, done_at }
   @changed_at = now
   @is_starting = false
@@ -151,8 +160,15 @@ fn Worker.start_next_job(edit self, now: Duration) {
   @outbox.events.push(:started(@id, id))
 }
 
+// A transfer may outlast its round. It's refused only if this round may have counted the piece as
+// missing, since someone would then build what's already here.
+fn Worker.may_keep(self, id: PieceId, from: Address) -> Bool {
+  source = @orders.to_fetch.get(id) else return @lineage.value.is_original(id)
+  from == source or not @orders.due_at.has(id)
+}
+
 fn Worker.accept(edit self, id: PieceId, rows: Frozen<Rows>, from: Address) {
-  if @held.has(id) { return }
+  if @held.has(id) or not @may_keep(id, from) { return }
   @hold(id, rows)
   if from is :coordinator and not @lineage.value.is_original(id) {
     @outbox.events.push(:read_back(@id, id, @round))
@@ -162,7 +178,7 @@ fn Worker.accept(edit self, id: PieceId, rows: Frozen<Rows>, from: Address) {
 fn Worker.hold(edit self, id: PieceId, rows: Frozen<Rows>) {
   @held[id] = rows
   @has_news = true
-  if edit @backlog is some(backlog) { backlog.supply(id) }
+  @backlog.supply(id)
 }
 
 // A result goes to the forecasters, so it needs no copy.
@@ -174,12 +190,20 @@ fn Worker.consider_copy(edit self, id: PieceId, rows: Frozen<Rows>) {
   @send(:coordinator, :offer(id, saved))
 }
 
-fn Worker.fetch_parents(edit self) {
-  edit orders = @orders else return
-  orders.to_fetch.retain((id, _) => not @held.has(id))
-  var requests = Map<Address, List<PieceId>>()
-  for id, source in orders.to_fetch { requests.get_or_insert(source, []).push(id) }
-  for source, ids in requests { @send(source, :fetch(ids)) }
+fn Worker.fetch_parents(edit self, now: Duration) {
+  @requests.update(now, @held)
+  lacking = @requests.open.keys().filter(id => not @set_aside.has((id, @orders.to_fetch[id])))
+  for source, ids in lacking.group_by(id => @orders.to_fetch[id]) { @send(source, :fetch(ids)) }
+}
+
+// Otherwise, nobody would ask for one of these again until its scheduled time.
+fn Worker.announce_early_pieces(edit self, now: Duration) {
+  @early_jobs.retain(job => now < job.done_at)
+  for job in @early_jobs.filter(job => @held.has(job.piece)) {
+    for consumer in @consumers(job.piece) {
+      if consumer is :worker(_) { @send(consumer, :ready(job.piece)) }
+    }
+  }
 }
 
 fn Worker.send_results(edit self) {
@@ -187,13 +211,10 @@ fn Worker.send_results(edit self) {
   for id in copy @open_results { @send_if_held(:coordinator, id) }
 }
 
-fn Worker.consumers(self, id: PieceId) -> List<Address> {
-  orders = @orders else return []
-  orders.to_send.get(id) else []
-}
+fn Worker.consumers(self, id: PieceId) -> List<Address> { @orders.to_send.get(id) else [] }
 
 fn Worker.send_heartbeat(edit self, now: Duration) {
-  inventory: Inventory? = if @orders is none {
+  inventory: Inventory? = if @is_paused {
     Inventory { worker: @id, held: @held.keys(), job: @job }
   } else {
     none
@@ -204,11 +225,10 @@ fn Worker.send_heartbeat(edit self, now: Duration) {
 
 // It's idle or backed up only if a new round could change that.
 fn Worker.load(self, now: Duration) -> Load {
-  backlog = @backlog else return :busy
-  if now < @changed_at + settling_time { return :busy }
+  if @is_paused or now < @changed_at + settling_time { return :busy }
   job = @job else return if @is_starting { :busy } else { :idle }
   if not @has_news { return :busy }
-  waiting = backlog.first_ready() else return :busy
+  waiting = @backlog.first_ready() else return :busy
   rows = @lineage.pieces[waiting.piece].parents.map(id => @held[id].value.size).max() else 0
   :backed_up(job.done_at - @time_per_row * rows - settling_time)
 }

@@ -79,11 +79,24 @@ test "a roll call cancels the orders, but the job goes on and is reported" {
   expect not worker.take_outbox().events.has(:started(ann, south_parts))
 }
 
-test "a piece from an earlier round is taken only if the orders still expect it from its sender" {
+test "a piece from an earlier round is taken from any sender, unless it's counted as missing" {
   var worker = briefed_worker()
   _ = worker.hear(1s, original(recipe), round: 0)
   _ = worker.hear(1s, :piece(south_total, rows_of_size(1)), round: 0)
   stale = Envelope { from: :worker(bob), to: :worker(ann), round: 0, message: original(bath_sales) }
   worker.receive(1s, stale)
-  expect worker.held.keys() == [recipe]
+  expect worker.held.keys() == [recipe, bath_sales]
+}
+
+test "during a roll call, transfers are still asked for, and what arrives waits for the census" {
+  var worker = briefed_worker()
+  _ = worker.hear(1s, :roll_call, round: 2)
+  expect worker.messages_at_tick(5s).has(:fetch([bath_sales, recipe]))
+
+  _ = worker.hear(6s, original(bath_sales))
+  _ = worker.hear(6s, :piece(south_parts, rows_of_size(1)))
+  census = census_of([Inventory { worker: ann, held: [north_parts] }])
+  expect worker.hear(7s, :census(Frozen.of(census)), round: 2).events
+    == [:started(ann, south_total)]
+  expect worker.held.keys() == [bath_sales]
 }
