@@ -58,8 +58,9 @@
 - A transfer carries on through a revision or a change of members, if its receiver still needs the
   piece, and it isn't counted as missing.
 - Whenever a worker is free and a needed piece could start, it's given one. Earlier revisions go
-  first, and then earlier steps. Among free workers, a piece goes to the one with most of its parents,
-  and then to the one that has crashed least. Transfer times aren't counted in this.
+  first, and then earlier steps. Among free workers, a piece stays with one that's already receiving
+  its parents, or else goes to the one with most of them, and then to the one that has crashed least.
+  Transfer times aren't counted in this.
 - A worker waits up to 0.4 seconds for the parents of its next piece, before it starts a later one.
   If it's the only worker, it doesn't wait.
 - If slow transfers leave one worker idle while a piece waits for another, the heartbeats show it and

@@ -36,6 +36,12 @@ pub fn Backlog.supply(edit self, parent: PieceId) {
   }
 }
 
+// Returns the pieces that lack this parent.
+pub fn Backlog.waiting_for(self, parent: PieceId) -> List<PieceId> {
+  turns = @waiting.get(parent) else return []
+  turns.filter_map(turn => @jobs[turn]?.piece)
+}
+
 pub fn Backlog.first_ready(self) -> Job? { @jobs[try @ready.peek()] }
 
 // A job has all of its parents, but one that's scheduled before it doesn't.

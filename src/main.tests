@@ -1237,3 +1237,17 @@ test "random losses hardly delay a transfer to a busy worker" with scenarios {
     }
   })
 }
+
+// Worker 1 is free from 0:05:10 on, and would win a tie for the piece that worker 2 is preparing.
+test "a new round doesn't move a piece away from the transfer that it's waiting for"
+    with scenarios {
+  revision = "\{ \"at_seconds\": {each(100, 400, 495)}, \"changes\": \{} }"
+  next = step("next", 10, `"op": "scale", "of": "sales"`)
+  sold = step("sold", 10, `"op": "total", "of": "next", "by": []`)
+  source = slow_sales(workers: 2, ms_per_row: 10_000, revisions: revision)
+    .replace(trend, "{trend.replace("600", "300")}, {next}, {sold}")
+    .replace(`"left": "sales"`, `"left": "sold"`)
+  with_plan(source, () => {
+    expect time_after("ready at", run_command("plan --delay 0").stdout) == "0:09:20"
+  })
+}

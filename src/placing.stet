@@ -13,9 +13,10 @@ type Planner {
   lineage: read Lineage,
   census: read Census,
   placements: List<Placement?>,
-  free_at: List<Duration>,        // by member
-  parents_unplaced: List<Size>,   // by piece
-  children: List<List<PieceId>>,  // the missing children of each missing piece
+  free_at: List<Duration>,                // by member
+  parents_unplaced: List<Size>,           // by piece
+  children: List<List<PieceId>>,          // the missing children of each missing piece
+  preparers: Map<PieceId, Size> = Map(),  // the member that a piece's parents are on their way to
   upcoming: Heap<Candidate> = Heap(),
   startable: Heap<PieceId> = Heap(),
   now: Duration,
@@ -41,6 +42,10 @@ pub fn place(
     parents_unplaced: List.filled(is_missing.size, 0),
     children: List.filled(is_missing.size, []),
     now: census.taken_at,
+  }
+
+  for member, inventory in census.members {
+    for id in inventory.preparing { planner.preparers[id] = member }
   }
 
   for id in 0..is_missing.size {
@@ -90,17 +95,26 @@ fn Planner.next_piece(edit self) -> PieceId? {
   @startable.pop(is_earlier)
 }
 
-// Picks the free member that has most of the piece's parents, which saves transfers, and then the
-// one that has crashed least. So a machine that keeps crashing can't keep a piece from one that's
-// sound and idle.
+// Picks a free member. To save transfers, that's the one that's preparing the piece, or else has
+// most of its parents. Next comes the one that has crashed least, so that a machine that keeps
+// crashing can't keep a piece from one that's sound and idle, and then one that isn't preparing
+// another piece.
 fn Planner.best_member(self, id: PieceId) -> Size {
   var parents_held = List.filled(@free_at.size, 0)
   for parent in @lineage.pieces[id].parents {
     if @placements[parent] is some(placement) { parents_held[placement.member] += 1 }
   }
 
+  preparer = @preparers.get(id)
   ranks = List.filled_by(@free_at.size, at => {
-    (@free_at[at] > @now, -parents_held[at], @census.members[at].worker.life)
+    member = @census.members[at]
+    (
+      @free_at[at] > @now,
+      preparer != at,
+      -parents_held[at],
+      member.worker.life,
+      not member.preparing.is_empty(),
+    )
   })
 
   ranks.find_min_by(rank => rank) else panic("a census has at least one member")

@@ -41,7 +41,12 @@ pub type Load =
   | busy                        // or about to be
   | backed_up(until: Duration)  // until then, another member could start one of its pieces sooner
 
-pub data Inventory { worker: WorkerId, held: List<PieceId>, job: Job? = none }
+pub data Inventory {
+  worker: WorkerId,
+  held: List<PieceId>,
+  job: Job? = none,
+  preparing: List<PieceId> = [],  // pieces of its own that have a parent on the way
+}
 
 // A piece that's being computed. Times count from the start of the run.
 pub data Job { piece: PieceId, done_at: Duration }

@@ -215,7 +215,8 @@ fn Worker.consumers(self, id: PieceId) -> List<Address> { @orders.to_send.get(id
 
 fn Worker.send_heartbeat(edit self, now: Duration) {
   inventory: Inventory? = if @is_paused {
-    Inventory { worker: @id, held: @held.keys(), job: @job }
+    preparing = @requests.open.keys().flat_map(id => @backlog.waiting_for(id))
+    Inventory { worker: @id, held: @held.keys(), job: @job, preparing }
   } else {
     none
   }

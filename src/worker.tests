@@ -58,13 +58,14 @@ test "no job starts after the lease has run out" {
     == [:started(ann, south_total)]
 }
 
-test "a roll call cancels the orders, but the job goes on and is reported" {
+test "a roll call pauses the orders, but the job goes on and is reported" {
   var worker = briefed_worker()
   _ = worker.hear(1s, original(bath_sales))
   inventory = Inventory {
     worker: ann,
     held: [bath_sales],
     job: Job { piece: south_total, done_at: 101s },
+    preparing: [south_parts],
   }
 
   expect worker.hear(2s, :roll_call, round: 2).envelopes[0].message
