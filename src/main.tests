@@ -1251,3 +1251,10 @@ test "a new round doesn't move a piece away from the transfer that it's waiting 
     expect time_after("ready at", run_command("plan --delay 0").stdout) == "0:09:20"
   })
 }
+
+test "a sound worker gets on with the forecast while two others crash in turn" with scenarios {
+  crashes = List.filled_by(270, at => "--crash 2@{10 + 40 * at}+25 --crash 3@{30 + 40 * at}+25")
+  with_plan(furniture, () => {
+    expect seconds_after("ready at", run_command("plan {crashes.join(" ")}").stdout) <= 45 * 60
+  })
+}
