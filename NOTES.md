@@ -26,6 +26,8 @@
 13. A pinned copy is never given up to make room for an unpinned one.
 14. Pinning never changes my figures.
 15. Nothing that a worker sent arrives after it has crashed.
+16. While one worker stays up and in touch, my forecast doesn't wait for other workers' crashes, or
+    my corrections, to stop.
 
 ## Other rules
 - Each revision gets its own forecast. One that's in progress when an input is revised is still

@@ -617,6 +617,85 @@ test "while one machine stays up, the forecast comes though all the others keep 
   expect late_seeds == []
 }
 
+type Trouble = crashes | corrections | both
+
+// Gives every machine but one a cycle of crashes, or corrects an input again and again, or both, on
+// a network that may be bad. The trouble outlasts the deadline.
+fn meets_deadline(take sample: Plan, trouble: Trouble, seed: Int, deadline: Duration) -> Bool {
+  var rng = random.stream(seed, 2), crashes = List<Outage>()
+  sample.workers = u16(3 + rng.below(4))
+  sound = 1 + rng.below(sample.workers)
+  for machine in 1..=sample.workers {
+    if machine == sound or trouble is :corrections { continue }
+    down = 1 + rng.below(40)
+    period = down + 1 + rng.below(25)
+    for start in rng.below(period)..deadline.seconds() + period by period {
+      crashes.push(Outage { machine, start: u32(start), length: u32(down) })
+    }
+  }
+
+  sample.revisions.truncate(1)
+  gap = 2 + rng.below(20)
+  if trouble is not :crashes {
+    for number in 1..=deadline.seconds() / gap + 1 {
+      var rows = Rows()
+      rows[[]] = number + 1
+      sample.revisions.push(Revision {
+        at: 1s * gap * number,
+        changes: Map.of_pairs([(Size(0), rows)]),
+      })
+    }
+  }
+
+  (loss_percent, delay) = [(0, 0), (0, 200), (30, 200), (0, 10_000)][rng.below(4)]
+  faults = Faults { crashes, network: Conditions { loss_percent, max_delay_ms: u16(delay), seed } }
+  var simulation = Simulation.new(sample, splitting.split(sample), faults)
+  while simulation.now <= deadline {
+    if simulation.forecast(simulation.releases[0]) is not none { return true }
+    simulation.step()
+  }
+
+  false
+}
+
+test "whatever the trouble, the sound worker builds the pieces that no other could finish" {
+  set_time_limit(120s)
+  trouble = each(Trouble.all)
+  late_seeds = List.filled_by(40, seed => seed).filter(seed => {
+    // At most twelve steps of a minute each.
+    var sample = plan.parse(model.make_tangled_plan(seed))
+    for edit table in sample.tables {
+      if edit table.step is some(step) { step.seconds = 60 }
+    }
+
+    not meets_deadline(sample, trouble, seed, 30m)
+  })
+
+  expect late_seeds == []
+}
+
+test "whatever the trouble, it gets through many short pieces between roll calls" {
+  set_time_limit(120s)
+  stores = List.filled_by(300, at => "[\"s{at}\", 1]")
+  sample = plan.parse("""
+    \{ "workers": 1, "budget_rows": 0,
+      "inputs": [
+        \{ "name": "stock", "columns": [], "rows": [[1]] },
+        \{ "name": "sales", "columns": ["store"], "split_by": ["store"],
+          "rows": [{stores.join(", ")}] }],
+      "steps": [
+        \{ "name": "next", "seconds": 1, "op": "scale", "of": "sales" },
+        \{ "name": "all", "seconds": 1, "op": "total", "of": "next", "by": [] },
+        \{ "name": "order", "seconds": 1, "op": "subtract", "left": "all", "right": "stock" }] }
+    """)
+
+  trouble = each(Trouble.all)
+  expect List
+      .filled_by(20, seed => seed)
+      .filter(seed => not meets_deadline(sample, trouble, seed, 15m))
+    == []
+}
+
 test "once the forecasts are delivered and the outages have passed, nothing more happens" {
   var restless_seeds = List<Int>()
   for seed in 0..300 {
