@@ -51,7 +51,11 @@
   the timeline lists it.
 - A worker that's silent for 30 seconds is written off, and its pieces count as missing even if it's
   only cut off. If it turns up again it rejoins with them, and is given twice as long next time.
-- A crash loses everything in a worker's memory, including the piece in progress. Starting that
+- A change during a roll call goes into that round. A worker that joins then, and doesn't answer
+  within five seconds, may have to wait for the next.
+- If answers to two roll calls running are slow, the next is put off for twice as long as they took.
+  So on a bad network, work on a revision or after a crash may start later.
+ in a worker's memory, including the piece in progress. Starting that
   piece again is reported as recomputing it. The transfers that it had on the way are listed as lost
   at the time of the crash, even one that was to arrive just then.
 - A lost transfer is asked for again, and isn't recomputed while its sender has it. Each lost

@@ -3,6 +3,7 @@
 import ./copies
 import ./journal { Outbox }
 import ./lineage { Lineage, PieceId }
+import ./pace { Pace }
 import ./protocol {
   Address, Census, Envelope, Heartbeat, Inventory, Lease, Load, Message, Progress, WorkerId,
 }
@@ -20,7 +21,10 @@ data Member {
   last_heard: Duration,
   patience: Duration = initial_patience,
   is_written_off: Bool = false,
-  inventory: Inventory? = none,  // its answer to this round's roll call
+  round: Size = 0,  // the latest that it has been called to
+  called_at: Duration = 0s,
+  is_awaited: Bool = false,      // the roll call can't end until it answers or is lost
+  inventory: Inventory? = none,  // its answer to the roll call
   is_counted: Bool = false,      // in the latest census
   load: Load = :busy,
 }
@@ -33,7 +37,10 @@ pub type Coordinator {
   pub readonly worst_case: WorstCase,
   roster: Map<Size, Member>,  // by machine
   round: Size = 0,
-  census: Frozen<Census>? = none,            // none until every member has answered the roll call
+  is_calling: Bool = false,        // the round's roll call is under way
+  is_round_due: Bool = false,      // something has changed since the census
+  census: Frozen<Census>? = none,  // the latest
+  pace: Pace = Pace.new(),
   shared_flags: Frozen<List<Bool>>? = none,  // which pieces are durable, or none after a change
   outbox: Outbox = Outbox {},
 }
@@ -88,20 +95,23 @@ pub fn Coordinator.publish(edit self, release: Release) {
   @outbox.events.push(:published(@revisions.arrived()))
   @revisions.add(release.results.count(id => @unfinished.has(id)))
   for id in @vault.evict_outdated(@revisions) { @note_eviction(id) }
-  @call_round()
+  @ask_for_round(release.at)
 }
 
 // Runs at every heartbeat interval. A member's lease has run out by the time that it's written off.
 pub fn Coordinator.tick(edit self, now: Duration) {
-  var lost_any = false
   for _, edit member in @roster {
     if member.is_written_off or now < member.last_heard + member.patience { continue }
     member.is_written_off = true
+    member.is_awaited = false
+    member.inventory = none
     @outbox.events.push(:written_off(member.worker))
-    lost_any = true
+    @is_round_due = true
   }
 
-  if lost_any or @is_unbalanced(now) { @call_round() }
+  // Workers that joined during a roll call get until now to answer, since there may always be more.
+  if @is_calling and @has_enough_answers() { return @take_census(now) }
+  if @is_round_due or @is_unbalanced(now) { @ask_for_round(now) }
 }
 
 fn Coordinator.is_unbalanced(self, now: Duration) -> Bool {
@@ -112,15 +122,13 @@ fn Coordinator.is_unbalanced(self, now: Duration) -> Bool {
 pub fn Coordinator.receive(edit self, now: Duration, envelope: Envelope) {
   :worker(worker) = envelope.from else panic("only workers write to the coordinator")
   if worker.life < @roster[worker.machine].worker.life { return }
-  if @note_alive(now, worker) { return @call_round() }
+  if @note_alive(now, worker) { return @admit(now, worker) }
 
-  is_current = envelope.round == @round
+  is_current = envelope.round == @roster[worker.machine].round
   match envelope.message {
     :heartbeat(heartbeat) if is_current => @answer_heartbeat(now, worker, heartbeat)
     :heartbeat(_) => @send(worker, :roll_call)
-    :fetch(ids) => if not @serve(worker, ids) and is_current and @census is not none {
-      @call_round()
-    }
+    :fetch(ids) => if not @serve(worker, ids) and is_current { @ask_for_round(now) }
 
     // Whichever round a piece was sent in, the latest census doesn't count it as missing if it
     // counts its sender. Any other worker has to send it again later.
@@ -160,15 +168,53 @@ fn Coordinator.members(self) -> List<WorkerId> {
   @roster.filter_map((_, member) => if member.is_written_off { none } else { member.worker })
 }
 
-fn Coordinator.call_round(edit self) {
-  @round += 1
-  @census = none
-  for _, edit member in @roster {
-    member.inventory = none
-    member.load = :busy
+// It gets no lease until it has heard of this round, so it can't follow orders from an earlier one.
+fn Coordinator.admit(edit self, now: Duration, worker: WorkerId) {
+  @roster[worker.machine].round = @round
+  if @is_calling { @call(now, worker) }
+  @ask_for_round(now)
+}
+
+// A roll call that's under way is never started again, since its census will cover the change.
+fn Coordinator.ask_for_round(edit self, now: Duration) {
+  @is_round_due = true
+  if not @is_calling {
+    if now < @pace.next_call_at { return }
+    @round += 1
+    @is_calling = true
+    for _, edit member in @roster { member.is_awaited = not member.is_written_off }
   }
 
-  for worker in @members() { @send(worker, :roll_call) }
+  @continue_roll_call(now)
+}
+
+// The members that have crashed least are called last, so they go on working while the roll call
+// waits for a machine that's down again.
+fn Coordinator.continue_roll_call(edit self, now: Duration) {
+  if @roster.any((_, member) => member.is_awaited and member.round == @round) { return }
+  members = @members()
+  fewest_crashes = members.map(worker => worker.life).min() else return
+  if members.all(worker => @roster[worker.machine].inventory is not none) {
+    return @take_census(now)
+  }
+
+  awaits_others =
+    @roster.any((_, member) => member.is_awaited and member.worker.life > fewest_crashes)
+  for worker in members {
+    is_its_turn = worker.life > fewest_crashes or not awaits_others
+    if is_its_turn and @roster[worker.machine].round != @round { @call(now, worker) }
+  }
+}
+
+fn Coordinator.call(edit self, now: Duration, worker: WorkerId) {
+  @roster[worker.machine].round = @round
+  @roster[worker.machine].called_at = now
+  @send(worker, :roll_call)
+}
+
+fn Coordinator.has_enough_answers(self) -> Bool {
+  @roster.all((_, member) => not member.is_awaited)
+    and @roster.any((_, member) => member.inventory is not none)
 }
 
 fn Coordinator.answer_heartbeat(edit self, now: Duration, worker: WorkerId, heartbeat: Heartbeat) {
@@ -176,24 +222,36 @@ fn Coordinator.answer_heartbeat(edit self, now: Duration, worker: WorkerId, hear
   until = heartbeat.sent_at + @roster[worker.machine].patience
   is_durable = @durable_flags()
   @send(worker, :lease(Lease { until, is_durable }))
-  @roster[worker.machine].load = heartbeat.load
 
+  edit member = @roster[worker.machine]
+  member.load = heartbeat.load
   inventory = heartbeat.inventory else return
-  if @census is some(census) { return @send(worker, :census(census)) }
-  @roster[worker.machine].inventory = inventory
-  if @roster.all((_, member) => member.is_written_off or member.inventory is not none) {
-    @take_census(now)
+  if @is_calling and member.round == @round {
+    if member.is_awaited { @pace.note_answer(now - member.called_at) }
+    member.is_awaited = false
+    member.inventory = inventory
+    @continue_roll_call(now)
+  } else if member.is_counted and @census is some(census) {
+    @send(worker, :census(census))
   }
 }
 
 fn Coordinator.take_census(edit self, now: Duration) {
-  members = @roster.filter_map((_, member) => member.inventory)
+  var members = List<Inventory>()
+  for _, edit member in @roster {
+    member.load = :busy
+    member.is_counted = member.inventory is not none
+    if member.inventory.take() is some(inventory) { members.push(inventory) }
+  }
+
   progress = Progress { is_durable: @worst_case.is_durable, unfinished: @unfinished.keys() }
   census = Frozen.of(Census { taken_at: now, members, progress: Frozen.of(progress) })
   @census = census
-  for _, edit member in @roster { member.is_counted = member.inventory is not none }
+  @is_calling = false
+  @is_round_due = @roster.any((_, member) => not member.is_written_off and not member.is_counted)
+  @pace.note_census(now)
   @outbox.events.push(:round_began(@round, census))
-  for worker in @members() { @send(worker, :census(census)) }
+  for member in census.members { @send(member.worker, :census(census)) }
 }
 
 // Returns false if a copy has been evicted since the census. Then it's missing, unless it's
@@ -267,7 +325,7 @@ fn Coordinator.send(edit self, worker: WorkerId, take message: Message) {
   @outbox.envelopes.push(Envelope {
     from: :coordinator,
     to: :worker(worker),
-    round: @round,
+    round: @roster[worker.machine].round,
     message,
   })
 }

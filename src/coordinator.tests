@@ -54,8 +54,9 @@ test "a silent worker is written off, and gets twice as long if it turns up" {
   var coordinator = new_coordinator()
   _ = coordinator.hear_inventory(1s, ann, 1)
   coordinator.tick(30s)
-  expect coordinator.take_outbox().events == [:written_off(bob)]
-  expect count_censuses(coordinator.hear_inventory(30s, ann, 2)) == 1
+  outbox = coordinator.take_outbox()
+  expect outbox.events is [:written_off(lost), :round_began(1, _)] and lost == bob
+  expect count_censuses(outbox) == 1
 
   expect coordinator.hear_inventory(40s, bob, 1).events == [:joined(bob)]
   coordinator.tick(99s)
@@ -162,4 +163,39 @@ test "a new round is called if one member is idle while another is backed up" {
 
   coordinator.tick(10s)
   expect coordinator.take_outbox().envelopes.count(each => each.message is :roll_call) == calls
+}
+
+const bob_reborn = WorkerId { machine: 2, life: 1 }
+
+fn called(outbox: Outbox) -> List<Address> {
+  outbox.envelopes.filter(each => each.message is :roll_call).map(each => each.to)
+}
+
+test "a revision doesn't start a roll call again, and is in its census" {
+  var coordinator = new_coordinator()
+  _ = coordinator.hear_inventory(0s, ann, 1)
+  coordinator.publish(chairs_project().releases[1])
+  expect called(coordinator.take_outbox()) == []
+  expect coordinator.hear_inventory(1000s, bob, 1).events is [:round_began(1, census)]
+    and census.progress.unfinished.size == 2
+}
+
+test "the worker that has crashed least is called last, and gets leases until then" {
+  var coordinator = working_coordinator()
+  expect called(coordinator.hear_inventory(1s, bob_reborn, 0)) == [:worker(bob_reborn)]
+  outbox = coordinator.hear(5s, ann, 1, :heartbeat(Heartbeat { sent_at: 5s, inventory: none }))
+  expect outbox.envelopes is [Envelope { round: 1, message: :lease(_), .. }]
+  expect called(coordinator.hear_inventory(6s, bob_reborn, 2)) == [:worker(ann)]
+}
+
+test "a worker that joins during a roll call holds it up only until the next tick" {
+  var coordinator = new_coordinator()
+  _ = coordinator.hear_inventory(1s, ann, 1)
+  expect called(coordinator.hear_inventory(2s, bob_reborn, 0)) == [:worker(bob_reborn)]
+  coordinator.tick(5s)
+  expect count_censuses(coordinator.take_outbox()) == 1
+  expect count_censuses(coordinator.hear_inventory(6s, bob_reborn, 1)) == 0
+
+  coordinator.tick(10s)
+  expect called(coordinator.take_outbox()) == [:worker(bob_reborn)]
 }

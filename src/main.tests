@@ -50,8 +50,8 @@ test "the totals add up every copy and every recomputed piece" with scenarios {
     piece               rows  now      reads   spared
     regional[south] r1     1  evicted      1  0:01:40
     regional[north] r1     1  kept         1  0:01:40
-    parts[north] r1        2  kept         1  0:01:50
     parts[south] r1        2  evicted      0  0:00:00
+    parts[north] r1        2  kept         1  0:01:50
     regional[south] r2     1  kept         0  0:00:00
     parts[south] r2        2  kept         0  0:00:00
     total                  6  kept            0:05:10

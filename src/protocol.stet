@@ -1,9 +1,9 @@
 // What the nodes say to each other.
 //
-// Work is done in rounds. The coordinator calls a new one whenever a worker appears or disappears,
-// or a revision arrives. Every member stops taking on work and reports what it holds, and the
-// coordinator sends all of them the same census. From that, each traces backward to the same
-// missing pieces, and takes its share.
+// Work is done in rounds. The coordinator calls a new one after a worker appears or disappears, or
+// a revision arrives. Each member stops taking on work when it's called, and reports what it holds.
+// Then the coordinator sends all of them the same census. From that, each traces backward to the
+// same missing pieces, and takes its share.
 //
 // Transfers carry on from one round to the next. A piece that arrives during a roll call is set
 // aside until the census, so that one which was counted as missing can't turn up late.
