@@ -67,6 +67,9 @@
   first, and then earlier steps. Among free workers, a piece stays with one that's already receiving
   its parents, or else goes to the one with most of them, and then to the one that has crashed least.
   Transfer times aren't counted in this.
+- A machine that has crashed three times more than another loses such ties, whatever parents it has.
+  If all the steadier workers are busy with later revisions, the earliest missing piece waits for one
+  of them, even if that machine is idle (rule 16).
 - A worker waits up to 0.4 seconds for the parents of its next piece, before it starts a later one.
   If it's the only worker, it doesn't wait.
 - If slow transfers leave one worker idle while a piece waits for another, the heartbeats show it and

@@ -3,6 +3,9 @@
 import ./lineage { Lineage, PieceId }
 import ./protocol { Census }
 
+// A machine is unsteady if it has crashed this many times more than some other member.
+const unsteady_crashes = 3
+
 // For each piece that a member holds or is to build, which member that is and when it'll have it.
 pub data Placement { member: Size, ready_at: Duration }
 
@@ -14,6 +17,7 @@ type Planner {
   census: read Census,
   placements: List<Placement?>,
   free_at: List<Duration>,                // by member
+  is_unsteady: List<Bool>,                // by member
   parents_unplaced: List<Size>,           // by piece
   children: List<List<PieceId>>,          // the missing children of each missing piece
   preparers: Map<PieceId, Size> = Map(),  // the member that a piece's parents are on their way to
@@ -34,11 +38,16 @@ pub fn place(
   take survivors: List<Placement?>,
   is_missing: [Bool],
 ) -> List<Placement?> {
+  fewest_crashes = census.members.map(member => member.worker.life).min()
+    else panic("a census has at least one member")
   var planner = Planner {
     lineage,
     census,
     placements: survivors,
     free_at: census.members.map(inventory => inventory.job?.done_at else census.taken_at),
+    is_unsteady: census.members.map(
+      member => member.worker.life - fewest_crashes >= unsteady_crashes
+    ),
     parents_unplaced: List.filled(is_missing.size, 0),
     children: List.filled(is_missing.size, []),
     now: census.taken_at,
@@ -52,6 +61,7 @@ pub fn place(
     if is_missing[id] { planner.add(id, is_missing) }
   }
 
+  planner.reserve_first_piece()
   while planner.next_piece() is some(id) { planner.assign(id, planner.best_member(id)) }
   take planner.placements
 }
@@ -82,6 +92,22 @@ fn Planner.add_candidate(edit self, id: PieceId) {
   }
 }
 
+// If the steady members are all busy with later revisions, the earliest piece waits for one of
+// them. Otherwise unsteady ones could take it and lose it for as long as corrections keep coming.
+fn Planner.reserve_first_piece(edit self) {
+  if not @is_unsteady.has(true) { return }
+  id = @startable.peek() else return
+  steady = List.filled_by(@free_at.size, at => Size(at)).filter(at => not @is_unsteady[at])
+  are_diverted = steady.all(at => {
+    @census.members[at].job is some(job)
+      and @lineage.pieces[job.piece].first_revision > @lineage.pieces[id].first_revision
+  })
+
+  if not are_diverted { return }
+  @startable.pop(is_earlier)
+  @assign(id, steady.min_by(at => @free_at[at]) else panic("some member has crashed least"))
+}
+
 // Moves on to when a member is free and a piece can start, and returns the earliest such piece. So
 // an earlier revision goes before a later one.
 fn Planner.next_piece(edit self) -> PieceId? {
@@ -95,10 +121,8 @@ fn Planner.next_piece(edit self) -> PieceId? {
   @startable.pop(is_earlier)
 }
 
-// Picks a free member. To save transfers, that's the one that's preparing the piece, or else has
-// most of its parents. Next comes the one that has crashed least, so that a machine that keeps
-// crashing can't keep a piece from one that's sound and idle, and then one that isn't preparing
-// another piece.
+// Picks a free member, so as to save transfers. But a machine that keeps crashing can't keep a
+// piece from one that's sound and idle, however many of the parents it has.
 fn Planner.best_member(self, id: PieceId) -> Size {
   var parents_held = List.filled(@free_at.size, 0)
   for parent in @lineage.pieces[id].parents {
@@ -111,6 +135,7 @@ fn Planner.best_member(self, id: PieceId) -> Size {
     (
       @free_at[at] > @now,
       preparer != at,
+      @is_unsteady[at],
       -parents_held[at],
       member.worker.life,
       not member.preparing.is_empty(),
@@ -121,7 +146,7 @@ fn Planner.best_member(self, id: PieceId) -> Size {
 }
 
 fn Planner.assign(edit self, id: PieceId, member: Size) {
-  @free_at[member] = @now + @lineage.time_to_compute(id)
+  @free_at[member] = max(@now, @free_at[member]) + @lineage.time_to_compute(id)
   @placements[id] = Placement { member, ready_at: @free_at[member] }
   for child in replace(edit @children[id], []) {
     @parents_unplaced[child] -= 1
