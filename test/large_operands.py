@@ -1,0 +1,52 @@
+#!/usr/bin/env python3
+"""Runs the built program on steps that combine a finely split table with a large one. Each takes a
+second or two, and would take far longer if every piece meant reading all of the large table."""
+import json
+import os
+import subprocess
+from concurrent.futures import ThreadPoolExecutor
+
+STORES = 4000
+CPU_SECONDS = 15
+
+
+def table(columns, rows, split_by=()):
+    return {"columns": columns, "rows": rows, "split_by": split_by}
+
+
+def check(name, op, left, right, expected_sum):
+    plan = {
+        "workers": 3,
+        "budget_rows": 1000,
+        "inputs": [{"name": "left", **left}, {"name": "right", **right}],
+        "steps": [
+            {"name": "both", "seconds": 20, "op": op, "left": "left", "right": "right"},
+            {"name": "all", "seconds": 60, "op": "total", "of": "both", "by": []},
+        ],
+    }
+    with open(f"{name}.json", "w") as file:
+        json.dump(plan, file)
+
+    limited = ["sh", "-c", f'ulimit -t {CPU_SECONDS} && exec "$@"', "sh", os.environ["PROGRAM"]]
+    run = subprocess.run([*limited, f"{name}.json"], capture_output=True, text=True)
+    assert run.returncode >= 0, f"{name}: killed, with a limit of {CPU_SECONDS} seconds of CPU"
+    assert run.returncode == 0, f"{name}: {run.stderr}"
+    assert int(run.stdout.splitlines()[2].replace(",", "")) == expected_sum, name
+
+
+keys = ["store", "product"]
+sales = [[f"s{s}", f"p{(s * 5 + k) % 5000}", 3] for s in range(STORES) for k in range(5)]
+recipes = [[f"p{p}", f"x{(p + k) % 200}", 2] for p in range(5000) for k in range(10)]
+demand = [[f"s{s}", f"p{p}", 5] for s in range(STORES) for p in range(20)]
+stock = [[*key, 2] for *key, _ in demand]
+cases = [
+    ("recipes", "multiply", table(keys, sales, ["store"]), table(["product", "part"], recipes),
+     len(sales) * 60),
+    ("stock", "subtract", table(keys, demand, ["store"]), table(keys, stock), len(demand) * 3),
+]
+
+with ThreadPoolExecutor(4) as pool:
+    runs = [pool.submit(check, *case) for case in cases]
+
+failures = [str(run.exception()) for run in runs if run.exception()]
+assert not failures, "\n".join(failures)
