@@ -42,8 +42,14 @@ stock = [[*key, 2] for *key, _ in demand]
 cases = [
     ("recipes", "multiply", table(keys, sales, ["store"]), table(["product", "part"], recipes),
      len(sales) * 60),
-    ("stock", "subtract", table(keys, demand, ["store"]), table(keys, stock), len(demand) * 3),
 ]
+
+# Every operation, with the stores on either side, and the other table whole or in 20 large pieces.
+splits = [(["store"], []), ([], ["store"]), (["store"], ["product"]), (["product"], ["store"])]
+for op, each in ("add", 7), ("subtract", 3), ("multiply", 10):
+    for left, right in splits:
+        cases.append(("_".join([*left, op, *right]), op, table(keys, demand, left),
+                      table(keys, stock, right), len(demand) * each))
 
 with ThreadPoolExecutor(4) as pool:
     runs = [pool.submit(check, *case) for case in cases]
