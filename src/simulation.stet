@@ -2,7 +2,7 @@
 // machines. Nodes learn nothing from it but their messages and the time.
 import ./coordinator { Coordinator }
 import ./journal { Entry, Event, Outbox }
-import ./lineage { Lineage }
+import ./lineage { Indexes, Lineage }
 import ./network { Conditions, Network, Outage }
 import ./plan { Plan }
 import ./protocol { Address, Envelope, WorkerId, heartbeat_interval }
@@ -62,6 +62,7 @@ type Simulation {
   network: Network,
   coordinator: Coordinator,
   machines: Map<Size, Machine> = Map(),
+  indexes: Indexes = Map(),  // shared by the workers, since they change no figure or time
   now: Duration = 0s,
   agenda: Heap<Scheduled> = Heap(),
   scheduled_count: Int = 0,
@@ -132,8 +133,8 @@ fn Simulation.step(edit self) {
     :crash(machine) => @crash(machine)
     :recover(machine) => @recover(machine)
     :tick(node) => @tick(node)
-    :alarm(id) => if edit @live_worker(id) is some(worker) {
-      worker.wake(next.at)
+    :alarm(id) => if edit @machines[id.machine].worker is some(worker) and worker.id == id {
+      worker.wake(next.at, edit @indexes)
       @flush(:worker(id))
     }
     :arrive(envelope) => @deliver(envelope)

@@ -17,6 +17,11 @@ pub type Operation =
 // right one's extra columns.
 pub data Join { left_shared: List<Size>, right_shared: List<Size>, right_extra: List<Size> }
 
+pub type Side = left | right
+
+// One operand of a join, by its shared columns. Each row has just its part of a product's key.
+pub type Index { side: Side, rows: Map<Key, List<(Key, Quantity)>> }
+
 pub data Overflow {}
 
 pub fn select(key: [Text], columns: [Size]) -> Key { columns.map(column => key[column]) }
@@ -34,33 +39,58 @@ pub fn Operation.apply(self, left: [Frozen<Rows>], right: [Frozen<Rows>]) -> Row
     }
     :subtract => {
       each_row(left, (key, count) => rows[key] = count)
-
-      // What's left is a shortfall, so a surplus leaves 0.
-      each_row(right, (key, count) => {
-        if edit rows.get(key) is some(needed) { needed = max(needed - count, 0) }
-      })
+      for piece in right { subtract_from(edit rows, piece.value) }
     }
-    :multiply(join) => rows = join.multiply(left, right)
+    :multiply(join) => rows = join.multiply(join.index(:right, right), left)
   }
 
   rows
 }
 
-fn Join.multiply(self, left: [Frozen<Rows>], right: [Frozen<Rows>]) -> Rows {
-  var factors = Map<Key, List<(Key, Quantity)>>()
-  each_row(right, (key, factor) => {
-    factors.get_or_insert(select(key, @right_shared), []).push((select(key, @right_extra), factor))
+// What's left is a shortfall, so a surplus leaves 0. It goes through whichever has fewer rows.
+fn subtract_from(edit rows: Rows, stock: Rows) {
+  if rows.size < stock.size {
+    for key, edit needed in rows {
+      if stock.get(key) is some(count) { needed = max(needed - count, 0) }
+    }
+  } else {
+    for key, count in stock {
+      if edit rows.get(key) is some(needed) { needed = max(needed - count, 0) }
+    }
+  }
+}
+
+pub fn Join.index(self, side: Side, pieces: [Frozen<Rows>]) -> Index {
+  var index = Index { side, rows: Map() }
+  each_row(pieces, (key, count) => {
+    index.rows.get_or_insert(@shared_part(side, key), []).push((@product_part(side, key), count))
   })
 
+  index
+}
+
+// Multiplies the indexed operand by the other one.
+pub fn Join.multiply(self, index: Index, other: [Frozen<Rows>]) -> Rows {
+  side: Side = if index.side is :right { :left } else { :right }
   var rows = Rows()
-  each_row(left, (key, count) => {
-    matches = factors.get(select(key, @left_shared)) else return
-    for (extra, factor) in matches {
-      rows[(copy key) + extra] = count.checked_mul(factor) else fail Overflow {}
+  each_row(other, (key, count) => {
+    matches = index.rows.get(@shared_part(side, key)) else return
+    own = @product_part(side, key)
+    for (indexed, factor) in matches {
+      joined = if side is :left { (copy own) + indexed } else { (copy indexed) + (copy own) }
+      rows[joined] = count.checked_mul(factor) else fail Overflow {}
     }
   })
 
   rows
+}
+
+fn Join.shared_part(self, side: Side, key: Key) -> Key {
+  select(key, if side is :left { @left_shared } else { @right_shared })
+}
+
+fn Join.product_part(self, side: Side, key: Key) -> Key {
+  if side is :left { key } else { select(key, @right_extra) }
 }
 
 fn each_row<E>(pieces: [Frozen<Rows>], visit: fn(Key, Quantity) fails E) {

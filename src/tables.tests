@@ -31,6 +31,20 @@ test "multiply pairs the rows that agree on the shared columns" {
     == rows([("north chair leg", 12), ("north chair seat", 3)])
 }
 
+test "the figures don't depend on which operand is indexed, or is the smaller" {
+  join = Join { left_shared: [1], right_shared: [0], right_extra: [1] }
+  demand = [piece([("north chair", 3), ("south chair", 1), ("north lamp", 9)])]
+  parts = [piece([("chair leg", 4), ("desk top", 1)])]
+  products = rows([("north chair leg", 12), ("south chair leg", 4)])
+  expect join.multiply(join.index(:left, demand), parts) == products
+  expect join.multiply(join.index(:right, parts), demand) == products
+
+  few = [piece([("south chair", 2), ("west desk", 1)])]
+  expect Operation.subtract.apply(few, demand) == rows([("south chair", 1), ("west desk", 1)])
+  expect Operation.subtract.apply(demand, few)
+    == rows([("north chair", 3), ("south chair", 0), ("north lamp", 9)])
+}
+
 test "a figure that's too large is a failure" {
   huge = [piece([("a", Int.max_value()), ("b", 2)])]
   join = Join { left_shared: [0], right_shared: [0], right_extra: [] }

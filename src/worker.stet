@@ -2,7 +2,7 @@
 import ./backlog { Backlog }
 import ./copies
 import ./journal { Outbox }
-import ./lineage { Lineage, PieceId }
+import ./lineage { Indexes, Lineage, PieceId }
 import ./orders { Orders, orders_for }
 import ./protocol { Address, Census, Envelope, Heartbeat, Inventory, Job, Load, Message, WorkerId }
 import ./requests { Requests }
@@ -114,14 +114,14 @@ fn Worker.begin_round(edit self, now: Duration, census: Census) {
 }
 
 // Runs when an alarm goes off.
-pub fn Worker.wake(edit self, now: Duration) {
-  if @job?.done_at == now { @finish_job(now) } else { @start_next_job(now) }
+pub fn Worker.wake(edit self, now: Duration, edit indexes: Indexes) {
+  if @job?.done_at == now { @finish_job(now, edit indexes) } else { @start_next_job(now) }
 }
 
-fn Worker.finish_job(edit self, now: Duration) {
+fn Worker.finish_job(edit self, now: Duration, edit indexes: Indexes) {
   job = @job.take() else panic("there's no job to finish")
   id = job.piece
-  rows = Frozen.of(@lineage.value.compute(id, @held)) catch _ {
+  rows = Frozen.of(@lineage.value.compute(id, @held, edit indexes)) catch _ {
     fail TooLarge { piece: @lineage.value.name(id) }
   }
 

@@ -21,6 +21,11 @@ fn briefed_worker() -> Worker {
   worker
 }
 
+fn Worker.wake_at(edit self, now: Duration) {
+  var indexes = Indexes()
+  @wake(now, edit indexes)
+}
+
 fn Worker.messages_at_tick(edit self, now: Duration) -> List<Message> {
   @tick(now)
   @take_outbox().envelopes.map(envelope => envelope.message)
@@ -38,7 +43,7 @@ test "a lost input is asked for again, and work starts when it arrives" {
 test "a costly piece is offered until the vault answers, but not while out of touch" {
   var worker = briefed_worker()
   _ = worker.hear(1s, original(bath_sales))
-  worker.finish_job(101s)
+  worker.wake_at(101s)
   offer =
     Message.offer(south_total, SavedCopy { rows: worker.held[south_total], rebuild_seconds: 100 })
   expect worker.take_outbox().envelopes.map(envelope => envelope.message) == [offer]
@@ -76,7 +81,7 @@ test "a roll call pauses the orders, but the job goes on and is reported" {
 
   _ = worker.hear(99s, original(recipe), round: 2)
   _ = worker.hear(99s, :lease(Lease { until: 200s, is_durable: worker.is_durable }), round: 2)
-  worker.finish_job(101s)
+  worker.wake_at(101s)
   expect not worker.take_outbox().events.has(:started(ann, south_parts))
 }
 
