@@ -115,7 +115,7 @@ pub fn Coordinator.tick(edit self, now: Duration) {
 }
 
 fn Coordinator.is_unbalanced(self, now: Duration) -> Bool {
-  @roster.any((_, member) => member.load is :backed_up(until) and now < until)
+  @roster.any((_, member) => member.load is :backed_up(until) and now + @pace.answer_time < until)
     and @roster.any((_, member) => member.load is :idle)
 }
 

@@ -3,8 +3,9 @@
 
 pub type Pace {
   pub readonly next_call_at: Duration = 0s,
-  slowest_answer: Duration = 0s,  // to this roll call
-  slowest_before: Duration = 0s,  // and to the previous one
+  pub readonly answer_time: Duration = 0s,  // how long a roll call is expected to take
+  slowest_answer: Duration = 0s,            // to this roll call
+  slowest_before: Duration = 0s,            // and to the previous one
 }
 
 pub fn Pace.new() -> Pace { Pace {} }
@@ -14,6 +15,7 @@ pub fn Pace.note_answer(edit self, wait: Duration) { @slowest_answer = max(@slow
 // A round gets twice as long as its answers took. One slow roll call doesn't count, since a short
 // cut says nothing about the network.
 pub fn Pace.note_census(edit self, now: Duration) {
-  @next_call_at = now + min(@slowest_answer, @slowest_before) * 2
+  @answer_time = min(@slowest_answer, @slowest_before)
+  @next_call_at = now + @answer_time * 2
   @slowest_before = replace(edit @slowest_answer, 0s)
 }

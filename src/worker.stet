@@ -227,9 +227,12 @@ fn Worker.send_heartbeat(edit self, now: Duration) {
 // It's idle or backed up only if a new round could change that.
 fn Worker.load(self, now: Duration) -> Load {
   if @is_paused or now < @changed_at + settling_time { return :busy }
-  job = @job else return if @is_starting { :busy } else { :idle }
+  waiting = @backlog.first_ready()
+    else return if @job is none and not @is_starting { :idle } else { :busy }
+
+  // With a piece ready and no job, it only lacks a lease.
+  job = @job else return :busy
   if not @has_news { return :busy }
-  waiting = @backlog.first_ready() else return :busy
   rows = @lineage.pieces[waiting.piece].parents.map(id => @held[id].value.size).max() else 0
   :backed_up(job.done_at - @time_per_row * rows - settling_time)
 }

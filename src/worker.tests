@@ -106,3 +106,14 @@ test "during a roll call, transfers are still asked for, and what arrives waits 
     == [:started(ann, south_total)]
   expect worker.held.keys() == [bath_sales]
 }
+
+test "a worker that only waits for its first inputs, or for a lease, doesn't ask for other work" {
+  var worker = briefed_worker()
+  expect worker.load(20s) == :busy
+  _ = worker.hear(30s, original(bath_sales))
+  expect worker.job is none and worker.load(35s) == :busy
+
+  _ = worker.hear(36s, :lease(Lease { until: 200s, is_durable: worker.is_durable }))
+  worker.wake_at(136s)
+  expect worker.load(140s) == :idle
+}
