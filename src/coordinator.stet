@@ -229,7 +229,7 @@ fn Coordinator.answer_heartbeat(edit self, now: Duration, worker: WorkerId, hear
   if @is_calling and member.round == @round {
     if member.is_awaited { @pace.note_answer(now - member.called_at) }
     member.is_awaited = false
-    member.inventory = inventory
+    member.inventory = inventory.value
     @continue_roll_call(now)
   } else if member.is_counted and @census is some(census) {
     @send(worker, :census(census))

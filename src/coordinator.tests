@@ -24,7 +24,7 @@ fn Coordinator.hear(
 }
 
 fn Coordinator.hear_inventory(edit self, now: Duration, worker: WorkerId, round: Size) -> Outbox {
-  inventory = Inventory { worker, held: [] }
+  inventory = Frozen.of(Inventory { worker, held: [] })
   @hear(now, worker, round, :heartbeat(Heartbeat { sent_at: now, inventory }))
 }
 

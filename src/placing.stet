@@ -15,11 +15,14 @@ data Candidate { startable_at: Duration, piece: PieceId }
 type Planner {
   lineage: read Lineage,
   census: read Census,
+  is_missing: [Bool],
   placements: List<Placement?>,
+  looked_at: Size = 0,                    // how many pieces, in order of their ids
   free_at: List<Duration>,                // by member
   is_unsteady: List<Bool>,                // by member
+  by_preference: List<Size>,              // the members, in the order in which they win ties
   parents_unplaced: List<Size>,           // by piece
-  children: List<List<PieceId>>,          // the missing children of each missing piece
+  children: List<List<PieceId>>,          // those that wait for each piece to be placed
   preparers: Map<PieceId, Size> = Map(),  // the member that a piece's parents are on their way to
   upcoming: Heap<Candidate> = Heap(),
   startable: Heap<PieceId> = Heap(),
@@ -38,16 +41,21 @@ pub fn place(
   take survivors: List<Placement?>,
   is_missing: [Bool],
 ) -> List<Placement?> {
-  fewest_crashes = census.members.map(member => member.worker.life).min()
-    else panic("a census has at least one member")
+  by_preference = List.filled_by(census.members.size, at => Size(at)).sorted_by(at => {
+    (census.members[at].worker.life, not census.members[at].preparing.is_empty())
+  })
+
+  fewest_crashes = census.members[by_preference[0]].worker.life
   var planner = Planner {
     lineage,
     census,
+    is_missing,
     placements: survivors,
     free_at: census.members.map(inventory => inventory.job?.done_at else census.taken_at),
     is_unsteady: census.members.map(
       member => member.worker.life - fewest_crashes >= unsteady_crashes
     ),
+    by_preference,
     parents_unplaced: List.filled(is_missing.size, 0),
     children: List.filled(is_missing.size, []),
     now: census.taken_at,
@@ -57,19 +65,23 @@ pub fn place(
     for id in inventory.preparing { planner.preparers[id] = member }
   }
 
-  for id in 0..is_missing.size {
-    if is_missing[id] { planner.add(id, is_missing) }
-  }
-
   planner.reserve_first_piece()
   while planner.next_piece() is some(id) { planner.assign(id, planner.best_member(id)) }
   take planner.placements
 }
 
-fn Planner.add(edit self, id: PieceId, is_missing: [Bool]) {
+// Looks at further pieces until one can start. Going no further keeps the heaps small.
+fn Planner.find_startable(edit self) {
+  while @startable.is_empty() and @looked_at < @is_missing.size {
+    if @is_missing[@looked_at] { @add(@looked_at) }
+    @looked_at += 1
+  }
+}
+
+fn Planner.add(edit self, id: PieceId) {
   lineage = @lineage
   for parent in lineage.pieces[id].parents {
-    if not is_missing[parent] { continue }
+    if not @is_missing[parent] or @placements[parent] is not none { continue }
     @parents_unplaced[id] += 1
     @children[parent].push(id)
   }
@@ -96,6 +108,7 @@ fn Planner.add_candidate(edit self, id: PieceId) {
 // them. Otherwise unsteady ones could take it and lose it for as long as corrections keep coming.
 fn Planner.reserve_first_piece(edit self) {
   if not @is_unsteady.has(true) { return }
+  @find_startable()
   id = @startable.peek() else return
   steady = List.filled_by(@free_at.size, at => Size(at)).filter(at => not @is_unsteady[at])
   are_diverted = steady.all(at => {
@@ -111,38 +124,38 @@ fn Planner.reserve_first_piece(edit self) {
 // Moves on to when a member is free and a piece can start, and returns the earliest such piece. So
 // an earlier revision goes before a later one.
 fn Planner.next_piece(edit self) -> PieceId? {
-  if @startable.is_empty() { @now = (try @upcoming.peek()).startable_at }
-  @now = max(@now, @free_at.min() else panic("a census has at least one member"))
+  @advance_to(@free_at.min() else panic("a census has at least one member"))
+  @find_startable()
+  if @startable.is_empty() { @advance_to((try @upcoming.peek()).startable_at) }
+  @startable.pop(is_earlier)
+}
+
+fn Planner.advance_to(edit self, time: Duration) {
+  @now = max(@now, time)
   while @upcoming.peek() is some(candidate) and candidate.startable_at <= @now {
     @startable.push(candidate.piece, is_earlier)
     @upcoming.pop(is_sooner)
   }
-
-  @startable.pop(is_earlier)
 }
 
-// Picks a free member, so as to save transfers. But a machine that keeps crashing can't keep a
-// piece from one that's sound and idle, however many of the parents it has.
+// Picks a free member. To save transfers, that's the one that's preparing the piece, or else has
+// most of its parents. But a machine that keeps crashing can't keep a piece from one that's sound
+// and idle.
 fn Planner.best_member(self, id: PieceId) -> Size {
-  var parents_held = List.filled(@free_at.size, 0)
+  if @preparers.get(id) is some(member) and @free_at[member] <= @now { return member }
+
+  var parents_held = List.filled(@free_at.size, 0), most_held = 0
+  first = @by_preference.first_where(at => @free_at[at] <= @now) else panic("some member is free")
   for parent in @lineage.pieces[id].parents {
-    if @placements[parent] is some(placement) { parents_held[placement.member] += 1 }
+    holder = @placements[parent]?.member else continue
+    if @free_at[holder] > @now or @is_unsteady[holder] != @is_unsteady[first] { continue }
+    parents_held[holder] += 1
+    most_held = max(most_held, parents_held[holder])
   }
 
-  preparer = @preparers.get(id)
-  ranks = List.filled_by(@free_at.size, at => {
-    member = @census.members[at]
-    (
-      @free_at[at] > @now,
-      preparer != at,
-      @is_unsteady[at],
-      -parents_held[at],
-      member.worker.life,
-      not member.preparing.is_empty(),
-    )
-  })
-
-  ranks.find_min_by(rank => rank) else panic("a census has at least one member")
+  if most_held == 0 { return first }
+  @by_preference.first_where(at => parents_held[at] == most_held)
+    else panic("some member holds most")
 }
 
 fn Planner.assign(edit self, id: PieceId, member: Size) {

@@ -31,8 +31,9 @@ pub type Message =
   | offer(PieceId, SavedCopy)     // asks for a durable copy
   | offer_settled(PieceId)        // says that it was saved or declined
 
-// It carries an inventory from a roll call until the census arrives.
-pub data Heartbeat { sent_at: Duration, inventory: Inventory?, load: Load = :busy }
+// It carries an inventory from a roll call until the census arrives. That's frozen to keep every
+// message small.
+pub data Heartbeat { sent_at: Duration, inventory: Frozen<Inventory>?, load: Load = :busy }
 
 // A schedule leaves out the time that transfers take, so a round can drift away from it. If one
 // member is idle while another is backed up, a new round shares out the work again.
@@ -43,7 +44,7 @@ pub type Load =
 
 pub data Inventory {
   worker: WorkerId,
-  held: List<PieceId>,
+  held: List<PieceId>,  // it may leave out originals, which are always read from the vault
   job: Job? = none,
   preparing: List<PieceId> = [],  // pieces of its own that have a parent on the way
 }

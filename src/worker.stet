@@ -80,7 +80,7 @@ pub fn Worker.receive(edit self, now: Duration, envelope: Envelope) {
     }
     :fetch(ids) => for id in ids { @send_if_held(envelope.from, id) }
     :ready(id) => if @orders.to_fetch.get(id) == envelope.from and not @held.has(id) {
-      if @requests.open_early(id) { @send(envelope.from, :fetch([id])) }
+      if @requests.open_early(id, envelope.from) { @send(envelope.from, :fetch([id])) }
     }
     :piece(id, rows) => if @is_paused {
       @set_aside[(id, envelope.from)] = rows
@@ -192,8 +192,12 @@ fn Worker.consider_copy(edit self, id: PieceId, rows: Frozen<Rows>) {
 
 fn Worker.fetch_parents(edit self, now: Duration) {
   @requests.update(now, @held)
-  lacking = @requests.open.keys().filter(id => not @set_aside.has((id, @orders.to_fetch[id])))
-  for source, ids in lacking.group_by(id => @orders.to_fetch[id]) { @send(source, :fetch(ids)) }
+  var lacking = Map<Address, List<PieceId>>()
+  for id, source in @requests.open {
+    if not @set_aside.has((id, source)) { lacking.get_or_insert(source, []).push(id) }
+  }
+
+  for source, ids in lacking { @send(source, :fetch(ids)) }
 }
 
 // Otherwise, nobody would ask for one of these again until its scheduled time.
@@ -214,9 +218,10 @@ fn Worker.send_results(edit self) {
 fn Worker.consumers(self, id: PieceId) -> List<Address> { @orders.to_send.get(id) else [] }
 
 fn Worker.send_heartbeat(edit self, now: Duration) {
-  inventory: Inventory? = if @is_paused {
+  inventory: Frozen<Inventory>? = if @is_paused {
     preparing = @requests.open.keys().flat_map(id => @backlog.waiting_for(id))
-    Inventory { worker: @id, held: @held.keys(), job: @job, preparing }
+    held = @held.keys().filter(id => not @lineage.value.is_original(id))
+    Frozen.of(Inventory { worker: @id, held, job: @job, preparing })
   } else {
     none
   }

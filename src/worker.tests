@@ -68,13 +68,13 @@ test "a roll call pauses the orders, but the job goes on and is reported" {
   _ = worker.hear(1s, original(bath_sales))
   inventory = Inventory {
     worker: ann,
-    held: [bath_sales],
+    held: [],
     job: Job { piece: south_total, done_at: 101s },
     preparing: [south_parts],
   }
 
   expect worker.hear(2s, :roll_call, round: 2).envelopes[0].message
-    == :heartbeat(Heartbeat { sent_at: 2s, inventory })
+    == :heartbeat(Heartbeat { sent_at: 2s, inventory: Frozen.of(inventory) })
 
   _ = worker.hear(3s, original(recipe), round: 1)
   expect not worker.held.has(recipe)
