@@ -45,6 +45,13 @@ test "a result that was lost on the way is only sent again" {
   expect orders(bob, census) == Orders { to_send: Map.of_pairs([(order, [Address.coordinator])]) }
 }
 
+test "a piece stays with the worker that's receiving a parent, unless that parent is missing" {
+  (parent, stays) = each((recipe, true), (south_total, false))
+  receiver = Inventory { worker: bob, held: [], incoming: Map.of_pairs([(parent, [south_parts])]) }
+  census = census_of([Inventory { worker: ann, held: [north_parts] }, receiver])
+  expect orders(bob, census).to_build.has(south_parts) == stays
+}
+
 // Scatters pieces over the vault and the members, in ways that a run would seldom reach.
 fn make_census(seed: Int, project: Project) -> Census {
   var rng = random.new(seed)

@@ -17,13 +17,13 @@ type Planner {
   census: read Census,
   is_missing: [Bool],
   placements: List<Placement?>,
-  looked_at: Size = 0,                    // how many pieces, in order of their ids
-  free_at: List<Duration>,                // by member
-  is_unsteady: List<Bool>,                // by member
-  by_preference: List<Size>,              // the members, in the order in which they win ties
-  parents_unplaced: List<Size>,           // by piece
-  children: List<List<PieceId>>,          // those that wait for each piece to be placed
-  preparers: Map<PieceId, Size> = Map(),  // the member that a piece's parents are on their way to
+  looked_at: Size = 0,            // how many pieces, in order of their ids
+  free_at: List<Duration>,        // by member
+  is_unsteady: List<Bool>,        // by member
+  by_preference: List<Size>,      // the members, in the order in which they win ties
+  parents_unplaced: List<Size>,   // by piece
+  children: List<List<PieceId>>,  // those that wait for each piece to be placed
+  preparers: Map<PieceId, Size>,  // the member that a piece's parents are on their way to
   upcoming: Heap<Candidate> = Heap(),
   startable: Heap<PieceId> = Heap(),
   now: Duration,
@@ -41,9 +41,11 @@ pub fn place(
   take survivors: List<Placement?>,
   is_missing: [Bool],
 ) -> List<Placement?> {
-  by_preference = List.filled_by(census.members.size, at => Size(at)).sorted_by(at => {
-    (census.members[at].worker.life, not census.members[at].preparing.is_empty())
-  })
+  preparers = preparers_in(census, is_missing)
+  preparing = Set.of(preparers.values())
+  by_preference = List
+    .filled_by(census.members.size, at => Size(at))
+    .sorted_by(at => { (census.members[at].worker.life, preparing.has(at)) })
 
   fewest_crashes = census.members[by_preference[0]].worker.life
   var planner = Planner {
@@ -58,16 +60,26 @@ pub fn place(
     by_preference,
     parents_unplaced: List.filled(is_missing.size, 0),
     children: List.filled(is_missing.size, []),
+    preparers,
     now: census.taken_at,
-  }
-
-  for member, inventory in census.members {
-    for id in inventory.preparing { planner.preparers[id] = member }
   }
 
   planner.reserve_first_piece()
   while planner.next_piece() is some(id) { planner.assign(id, planner.best_member(id)) }
   take planner.placements
+}
+
+// A parent that's missing won't arrive, so asking for it doesn't count.
+fn preparers_in(census: Census, is_missing: [Bool]) -> Map<PieceId, Size> {
+  var preparers = Map<PieceId, Size>()
+  for member, inventory in census.members {
+    for parent, ids in inventory.incoming {
+      if is_missing[parent] { continue }
+      for id in ids { preparers[id] = member }
+    }
+  }
+
+  preparers
 }
 
 // Looks at further pieces until one can start. Going no further keeps the heaps small.

@@ -46,7 +46,7 @@ pub data Inventory {
   worker: WorkerId,
   held: List<PieceId>,  // it may leave out originals, which are always read from the vault
   job: Job? = none,
-  preparing: List<PieceId> = [],  // pieces of its own that have a parent on the way
+  incoming: Map<PieceId, List<PieceId>> = Map(),  // what it's asking for, and for which pieces
 }
 
 // A piece that's being computed. Times count from the start of the run.

@@ -219,9 +219,10 @@ fn Worker.consumers(self, id: PieceId) -> List<Address> { @orders.to_send.get(id
 
 fn Worker.send_heartbeat(edit self, now: Duration) {
   inventory: Frozen<Inventory>? = if @is_paused {
-    preparing = @requests.open.keys().flat_map(id => @backlog.waiting_for(id))
+    @requests.update(now, @held)
+    incoming = Map.of(@requests.open.keys(), id => (id, @backlog.waiting_for(id)))
     held = @held.keys().filter(id => not @lineage.value.is_original(id))
-    Frozen.of(Inventory { worker: @id, held, job: @job, preparing })
+    Frozen.of(Inventory { worker: @id, held, job: @job, incoming })
   } else {
     none
   }

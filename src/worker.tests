@@ -70,7 +70,7 @@ test "a roll call pauses the orders, but the job goes on and is reported" {
     worker: ann,
     held: [],
     job: Job { piece: south_total, done_at: 101s },
-    preparing: [south_parts],
+    incoming: Map.of_pairs([(recipe, [south_parts])]),
   }
 
   expect worker.hear(2s, :roll_call, round: 2).envelopes[0].message
