@@ -1,10 +1,7 @@
 # Notes
 
 ## Open questions
-- Should a pinned copy stay once it's outdated? Here it doesn't. The ticket says that it stays in the
-  vault, but doesn't name rule 9, and no forecast could use it again.
-- Should I be warned when my pinned pieces don't all fit? Here the budget holds (rule 4), and the
-  first to reach the vault stay. The rest are declined, which only the timeline says.
+None.
 
 ## Rules that must always hold
 1. My forecast has the same figures whatever crashed or got lost on the way.
@@ -35,8 +32,8 @@
 - Original inputs don't count against the budget.
 - The coordinator and the vault never crash.
 - The vault never acts on a revision that hasn't arrived, so a larger budget may do worse. If all of
-  the furniture plan's workers crash at second 1000, recomputing takes 0:12:40 with a budget of 3,
-  and 0:22:40 with 6 or 0.
+  the furniture plan's workers crash at second 1000, with seed 2, recomputing takes 0:12:40 with a
+  budget of 3, and 0:22:40 with 6 or 0.
 - A slow transfer is asked for again every five seconds while it's on its way, whether its receiver
   is busy or idle. So `--loss` hardly delays a large piece, and each lost repeat is counted, even if
   the first attempt arrives.

@@ -44,13 +44,13 @@ It prints this in place of the report:
 
     Trials: 116. Finished with every budget: 116.
     budget  gave up  mean computing  mean wait  longest wait  late
-         0        0         0:50:14    0:15:16       0:25:01    11
-         6        0         0:48:39    0:14:52       0:26:01    11
-        12        0         0:46:09    0:13:36       0:20:01     0
-        18        0         0:44:53    0:13:22       0:20:01     0
-        24        0         0:45:50    0:13:29       0:20:01     0
+         0        0         0:50:16    0:15:14       0:25:01    11
+         6        0         0:48:35    0:14:20       0:22:00     3
+        12        0         0:45:22    0:13:24       0:18:00     0
+        18        0         0:44:53    0:13:19       0:18:00     0
+        24        0         0:45:02    0:13:20       0:18:00     0
     Choose --budget 12
-    Repeat its longest wait with --seed 14 --crash 2@240+60
+    Repeat its longest wait with --seed 40 --crash 1@600+60 --crash 2@600+60 --crash 3@600+60
 
 - **Trials.** `--drill EVERY[+DOWN]` tries each multiple of EVERY seconds before the end of an
   undisturbed run with no copies. At each, there's a trial that crashes each worker, for DOWN seconds
@@ -64,7 +64,8 @@ It prints this in place of the report:
   covers no trials is `-`.
 - **The choice** is the budget that gave up least. Among those it's the one with fewest late runs, or
   with no deadline the least mean computing, and then the smallest. If no run finished, none is
-  chosen and the exit code is 1.
+  chosen and the exit code is 1. If every run is late, it can choose budget 0, so try a longer
+  deadline, or none.
 
 To see the longest wait, run the plan with your own faults, then the options from the last two lines,
 and `--timeline`, which a drill doesn't take.
@@ -110,6 +111,16 @@ A plan is JSON, and [examples/chairs.json](examples/chairs.json) is a short one 
 | `add` | `left`, `right` | The sum of two tables with the same columns |
 | `subtract` | `left`, `right` | The left table's rows less the right one's, stopping at 0 |
 
+**Keys match exactly.** With no warning, `multiply` drops a row that has no match, and a correction
+with a new key adds a row.
+
+**Every piece costs the step's full `seconds`, even an empty one.** A step is cut into pieces like this:
+- `scale` has a piece for each piece of `of`, and `subtract` for each of `left`.
+- `total` stays split by the split columns that are in `by`, and `add` by those that both tables are
+  split by.
+- `multiply` has one for each pair of pieces that agree on the columns that both are split by. So
+  1,000 stores times recipes that are split into 1,000 products make a million pieces.
+
 ## Pinning a step
 If you know which step is worth saving, give it `"pin": true`. In the furniture plan:
 
@@ -128,8 +139,9 @@ and the west are read back, and recomputing costs 0:02:40.
 - A pinned copy never gives way to another piece. An unpinned piece is weighed against unpinned
   copies only, and is declined if they can't free enough rows.
 - **The budget still holds.** A pinned piece is declined if the other pinned copies leave no room for
-  it, which `--timeline` shows. Allow for two revisions of a piece if a correction may arrive before
-  the previous forecast is finished.
+  it. Only `--timeline` shows that, and the piece isn't offered again. Allow for two revisions of a
+  piece if a correction may arrive before the previous forecast is finished.
+- **A run doesn't wait for pinned copies** that are still on their way when it finishes.
 - **An outdated copy still goes,** pinned or not, since no forecast can use it.
 - A pin computes nothing extra and changes no figures. It does nothing on the last step, or on one
   that the forecast doesn't depend on.
@@ -139,7 +151,10 @@ and the west are read back, and recomputing costs 0:02:40.
 Workers ([src/worker.stet](src/worker.stet)) keep pieces in memory. A coordinator
 ([src/coordinator.stet](src/coordinator.stet)) keeps the durable vault and notices who has gone
 silent. After any change it gathers a census of who holds what, from which each worker traces
-backward and takes its share ([src/protocol.stet](src/protocol.stet)).
+backward and takes its share ([src/protocol.stet](src/protocol.stet)). The schedule
+([src/placing.stet](src/placing.stet)) leaves no worker idle while a needed piece could start, apart
+from the time that messages, transfers and noticing a fault take. It isn't always the best possible,
+and [NOTES.md](NOTES.md) has one exception, for machines that keep crashing.
 
 A worker offers a copy of a piece that's pinned, or slower to rebuild than to write and read back. A
 full vault takes an unpinned one only if the exchange shortens recovery from the loss of every worker
@@ -157,6 +172,9 @@ A report takes up to three simulated runs: yours, an undisturbed one and one wit
 with 4,000 pieces takes under a second in all, one with 80,000 about three, and one with 200,000
 about 13. Simulated time costs too: a year takes 35 seconds with 3 workers, and three minutes
 with 16.
+
+**These are slow or large:** hundreds of workers, thousands of corrections, and tens of thousands of
+stores that have a lasting cut, or are multiplied by their own total.
 
 A drill ([src/drill.stet](src/drill.stet)) shares its runs among the cores. On four, 10,000 runs of
 the furniture plan take about two seconds, and 700 runs of a plan with 4,000 pieces take nine.
@@ -179,8 +197,9 @@ plan, handing its budget, inputs and pins to the vault and the workers, and prin
   offers it, that the offer arrives, and that the vault does what was chosen. And "outdated" goes by
   the coordinator's count of what each forecast still lacks, which is only tested too.
 - **Recovery.** Going by the census of who holds what, each missing piece that an unfinished
-  forecast needs is given to exactly one worker, once, and no other piece is given to any. That the
-  census is true, and that workers fetch the parents and build what they're given, is only tested.
+  forecast needs is given to exactly one worker, once, and no other piece is given to any. This
+  rests on a check of each schedule, below. That the census is true, and that workers put what
+  they're given in order, fetch its parents and build it, is only tested.
 - **Revisions.** A forecast's pieces and all of their ancestors belong to its revision. A piece of an
   input has exactly its rows as of each revision that it belongs to. That a forecast has all of its
   pieces, that a piece has all of its parents, and that their rows are computed and delivered
@@ -201,6 +220,7 @@ plan, handing its budget, inputs and pins to the vault and the workers, and prin
 
 **Checked on every run**
 - Each finished forecast equals the one from an undisturbed run, in each of a drill's runs too.
+- A round's schedule places every missing piece on one of its members.
 - A worker whose read is credited is a member of that round.
 
 **Only tested,** on hundreds of generated plans
@@ -209,11 +229,15 @@ plan, handing its budget, inputs and pins to the vault and the workers, and prin
 - The vault saves, declines and evicts for each offer just what a plain model of its rules does.
 - An undisturbed run computes the same pieces with pins as without, and offers each pinned piece
   that isn't part of a forecast.
-- A forecast doesn't wait for revisions to stop coming, or for the other workers to stop crashing.
+- Nothing arrives from a worker that has crashed, and each piece that it had on the way counts as lost.
+- A forecast doesn't wait for revisions to stop coming, or for the other workers to stop crashing,
+  even with both at once on a slow or lossy network.
+- A slow transfer is asked for every five seconds, by a busy worker too, and an input that has arrived
+  isn't thrown away because other workers crash.
 - Whenever a worker starts a piece, an unfinished result needs it, and neither the vault nor any
   worker in the round has it.
-- A round's orders start each piece as early as any worker and any source of its parents would
-  allow, taking the pieces in order and leaving transfer times aside.
+- If messages take no time, no worker is idle while a needed piece could start. With delays, slow
+  transfers and a crash, some piece starts within the time that those and three heartbeats take.
 - "Workers computed for" is the time that workers had a job, and the line about a run with no copies
   agrees with what the same command prints with `--budget 0`.
 - A drill prints just what's worked out from the reports of its trials, run one by one with each
