@@ -45,7 +45,7 @@ pub fn place(
   preparing = Set.of(preparers.values())
   by_preference = List
     .filled_by(census.members.size, at => Size(at))
-    .sorted_by(at => { (census.members[at].worker.life, preparing.has(at)) })
+    .sorted_by(at => (census.members[at].worker.life, preparing.has(at)))
 
   fewest_crashes = census.members[by_preference[0]].worker.life
   var planner = Planner {

@@ -28,7 +28,7 @@ pub type Worker {
   orders: Orders = Orders {},
   backlog: Backlog,  // what's left of the orders' pieces to build
   requests: Requests,  // and of their pieces to fetch
-  early_jobs: List<Job> = [],  // those that it's doing sooner than this, their scheduled time
+  early_jobs: List<Job> = [],  // those that it finishes ahead of schedule, as they were scheduled
   set_aside: Map<(PieceId, Address), Frozen<Rows>> = Map(),  // what arrived while it was paused
   is_alone: Bool = false,  // it's the only member of its round
   is_starting: Bool = false,  // its first job of the round waits only for transfers
