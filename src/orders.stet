@@ -1,6 +1,7 @@
 // Turns a census into one worker's share of a round. Every member works out the same schedule.
+import ./frontier { Placement, is_sooner_from_vault, is_well_placed }
 import ./lineage { Lineage, PieceId }
-import ./placing { Placement, is_sooner_from_vault }
+import ./placing
 import ./protocol { Address, Census, Inventory, Job, WorkerId }
 import ./recovery { must_build, trace_back }
 
@@ -111,15 +112,15 @@ fn schedule_for(lineage: Lineage, census: Census) -> Schedule {
 
   claim every id, is_missing in result.is_missing {
     if is_missing {
-      result.placements[id] is some(place) and place.member < census.members.size
+      is_well_placed(id, lineage, census, result.is_missing, result.placements)
     }
   }
 
-  var placements = place_survivors(lineage, census)
+  placed = place_survivors(lineage, census)
   is_durable = census.progress.is_durable
-  is_available = List.filled_by(placements.size, id => placements[id] is not none or is_durable[id])
+  is_available = List.filled_by(placed.size, id => placed[id] is not none or is_durable[id])
   is_missing = trace_back(lineage, census.progress.unfinished, is_available)
-  place_missing(edit placements, lineage, census, is_missing)
+  placements = placing.place(lineage, census, placed, is_missing)
   Schedule { is_missing, placements }
 }
 
@@ -170,28 +171,4 @@ fn place_survivors(lineage: Lineage, census: Census) -> List<Placement?> {
   }
 
   placements
-}
-
-// The planner proposes the placements, and this checks that each missing piece has one.
-fn place_missing(
-  edit placements: List<Placement?>,
-  lineage: Lineage,
-  census: Census,
-  is_missing: [Bool],
-) {
-  proved require placements.size == lineage.pieces.size, is_missing.size == placements.size
-  claim placements.size == old placements.size
-  claim every id, placement in placements {
-    if is_missing[id] {
-      placement is some(place) and place.member < census.members.size
-    }
-  }
-
-  proposed = placing.place(lineage, census, placements, is_missing)
-  for id in 0..placements.size {
-    if not is_missing[id] { continue }
-    place = proposed[id] else panic("the planner places every missing piece")
-    if place.member >= census.members.size { panic("the planner picks only members") }
-    placements[id] = place
-  }
 }
