@@ -6,14 +6,31 @@ import ./protocol { Address, Census, Inventory, Job, WorkerId }
 import ./recovery { must_build, trace_back }
 
 pub data Orders {
-  to_build: List<PieceId> = [],                  // parents come before their children
-  jobs: List<Job> = [],                          // the same pieces, in the order of the schedule
-  to_fetch: Map<PieceId, Address> = Map(),       // and who has them, or will
+  jobs: List<Job> = [],  // the pieces to build, in the order of the schedule
+  to_fetch: Map<PieceId, Address> = Map(),  // and who has them, or will
   to_send: Map<PieceId, List<Address>> = Map(),  // and who needs them
-  due_at: Map<PieceId, Duration> = Map(),        // for those to fetch that aren't built yet
+  due_at: Map<PieceId, Duration> = Map(),  // for those to fetch that aren't built yet
 }
 
+// Times stop at this, which is about 36,000 years.
+const end_of_time = 1us * (1 << 60)
+
 data Schedule { is_missing: List<Bool>, placements: List<Placement?> }
+
+spec fn builds(jobs: [Job], id: Int) -> Bool {
+  any job in jobs { job.piece == id }
+}
+
+// No job comes ahead of one of its parents, unless it's due so late that times can't be told apart.
+spec fn has_parents_first(lineage: Lineage, jobs: [Job]) -> Bool {
+  every at, job in jobs {
+    every later in at + 1..jobs.size {
+      job.done_at == end_of_time
+        or (lineage.pieces.get(job.piece) is some(piece)
+          and not piece.parents.has(jobs[later].piece))
+    }
+  }
+}
 
 // A flag for each piece, which is set if the vault or a member has it.
 spec fn survivors(lineage: Lineage, census: Census) -> [Bool] {
@@ -36,38 +53,48 @@ spec fn is_missing_and_needed(lineage: Lineage, census: Census, id: Int) -> Bool
 pub proof fn no_piece_is_left_out(lineage: Lineage, census: Census, id: PieceId) {
   require is_missing_and_needed(lineage, census, id), not census.members.is_empty()
   require every member in census.members { orders_for(member.worker, lineage, census) returns _ }
-  claim any member in census.members { orders_for(member.worker, lineage, census).to_build.has(id) }
+  claim any member in census.members { builds(orders_for(member.worker, lineage, census).jobs, id) }
 }
 
 // No piece goes to two workers.
 pub proof fn no_piece_is_shared(lineage: Lineage, census: Census, a: WorkerId, b: WorkerId) {
   require a != b
   require orders_for(a, lineage, census) returns _, orders_for(b, lineage, census) returns _
-  claim every id in orders_for(a, lineage, census).to_build {
-    not orders_for(b, lineage, census).to_build.has(id)
+  claim every job in orders_for(a, lineage, census).jobs {
+    not builds(orders_for(b, lineage, census).jobs, job.piece)
   }
 }
 
 pub fn orders_for(worker: WorkerId, lineage: Lineage, census: Census) -> Orders {
   // A worker is given only pieces that are missing and needed, each once and after its parents.
-  claim every id in result.to_build { is_missing_and_needed(lineage, census, id) }
-  claim every at in 1..result.to_build.size { result.to_build[at - 1] < result.to_build[at] }
+  claim every job in result.jobs { is_missing_and_needed(lineage, census, job.piece) }
+  claim result.jobs.all_distinct(job => job.piece)
+  claim has_parents_first(lineage, result.jobs)
 
   // Its share comes from a schedule that doesn't depend on who asks.
   claim schedule_for(lineage, census) returns _
   spec agreed = schedule_for(lineage, census)
   claim every id in 0..lineage.pieces.size {
-    result.to_build.has(id)
+    builds(result.jobs, id)
       == (agreed.is_missing[id] and is_placed_on(worker, census, agreed.placements[id]))
   }
 
   Schedule { is_missing, placements } = schedule_for(lineage, census)
   me = Address.worker(worker)
-  var orders = Orders {}
+  var orders = Orders {}, mine = List<PieceId>()
   for id, piece in lineage.pieces {
+    invariant every j in 0..mine.size {
+      mine[j] < id and every i in 0..j { mine[i] < mine[j] }
+    }
+
+    invariant every other in 0..lineage.pieces.size {
+      mine.has(other)
+        == (other < id and is_missing[other] and is_placed_on(worker, census, placements[other]))
+    }
+
     if not is_missing[id] { continue }
     builder = source(census, placements[id])
-    if builder == me { orders.to_build.push(id) }
+    if builder == me { mine.push(id) }
     for parent in piece.parents {
       var holder = source(census, placements[parent])
       if holder == builder { continue }
@@ -88,12 +115,28 @@ pub fn orders_for(worker: WorkerId, lineage: Lineage, census: Census) -> Orders 
     if source(census, placements[id]) == me { orders.to_send[id] = [:coordinator] }
   }
 
-  orders.jobs = in_turn(lineage, orders.to_build, placements)
+  orders.jobs = in_turn(lineage, mine, placements)
   orders
 }
 
 // Pieces that take no time go before a longer one that starts at the same moment.
 fn in_turn(lineage: Lineage, ids: [PieceId], placements: [Placement?]) -> List<Job> {
+  proved require every j in 0..ids.size {
+    every i in 0..j { ids[i] < ids[j] }
+  }
+
+  proved require placements.size == lineage.pieces.size, every id in ids { id < placements.size }
+  proved require every id in ids {
+    every parent in lineage.pieces[id].parents {
+      if ids.has(parent) and placements[parent] is some(earlier) and placements[id] is some(place) {
+        earlier.ready_at + Duration.from_seconds(lineage.pieces[id].seconds) <= place.ready_at
+      }
+    }
+  }
+
+  claim every id: PieceId { builds(result, id) == ids.has(id) }
+  claim result.all_distinct(job => job.piece) and has_parents_first(lineage, result)
+
   jobs =
     ids.map(id => Job { piece: id, done_at: placements[id]?.ready_at else panic("it's placed") })
   jobs.sorted_by(job => (job.done_at - lineage.time_to_compute(job.piece), job.done_at))

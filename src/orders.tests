@@ -8,17 +8,18 @@ import ./samples {
 }
 import ./splitting { Project }
 
+fn Orders.pieces(self) -> List<PieceId> { @jobs.map(job => job.piece) }
+
 fn orders(worker: WorkerId, census: Census) -> Orders {
   orders_for(worker, chairs_project().lineage, census)
 }
 
 test "two workers take a region each, and keep its pieces together" {
   census = census_of([Inventory { worker: ann, held: [] }, Inventory { worker: bob, held: [] }])
-  expect orders(ann, census).to_build == [north_total, north_parts, order]
+  expect orders(ann, census).pieces() == [north_total, north_parts, order]
   expect orders(ann, census).to_fetch[south_parts] == :worker(bob)
   expect orders(ann, census).to_send == Map.of_pairs([(order, [Address.coordinator])])
   expect orders(bob, census) == Orders {
-    to_build: [south_total, south_parts],
     jobs: [Job { piece: south_total, done_at: 100s }, Job { piece: south_parts, done_at: 110s }],
     to_fetch: Map.of_pairs([(bath_sales, Address.coordinator), (recipe, :coordinator)]),
     to_send: Map.of_pairs([(south_parts, [Address.worker(ann)])]),
@@ -28,14 +29,14 @@ test "two workers take a region each, and keep its pieces together" {
 test "what's held, being computed or saved isn't built again" {
   job = Job { piece: north_parts, done_at: 5s }
   census = census_of([Inventory { worker: ann, held: [north_total], job }], copies: [south_total])
-  expect orders(ann, census).to_build == [south_parts, order]
+  expect orders(ann, census).pieces() == [south_parts, order]
   expect orders(ann, census).to_fetch.keys() == [south_total, recipe]
 }
 
 test "a worker that's computing a piece doesn't read its copy too" {
   job = Job { piece: north_parts, done_at: 5s }
   census = census_of([Inventory { worker: ann, held: [south_parts], job }], copies: [north_parts])
-  expect orders(ann, census).to_build == [order] and orders(ann, census).to_fetch.is_empty()
+  expect orders(ann, census).pieces() == [order] and orders(ann, census).to_fetch.is_empty()
 }
 
 test "a result that was lost on the way is only sent again" {
@@ -49,7 +50,7 @@ test "a piece stays with the worker that's receiving a parent, unless that paren
   (parent, stays) = each((recipe, true), (south_total, false))
   receiver = Inventory { worker: bob, held: [], incoming: Map.of_pairs([(parent, [south_parts])]) }
   census = census_of([Inventory { worker: ann, held: [north_parts] }, receiver])
-  expect orders(bob, census).to_build.has(south_parts) == stays
+  expect orders(bob, census).pieces().has(south_parts) == stays
 }
 
 // Scatters pieces over the vault and the members, in ways that a run would seldom reach.
@@ -84,12 +85,12 @@ test "each parent and each result comes from a node that has it, or is to build 
     for member in census.members {
       node = Address.worker(member.worker)
       shares[node] = orders_for(member.worker, project.lineage, census)
-      for id in member.held + shares[node].to_build { will_have.add((node, id)) }
+      for id in member.held + shares[node].pieces() { will_have.add((node, id)) }
       if member.job is some(job) { will_have.add((node, job.piece)) }
     }
 
     for node, share in shares {
-      for parent in share.to_build.flat_map(id => project.lineage.pieces[id].parents) {
+      for parent in share.pieces().flat_map(id => project.lineage.pieces[id].parents) {
         expect will_have.has((node, parent)) or share.to_fetch.has(parent)
       }
 
@@ -98,7 +99,7 @@ test "each parent and each result comes from a node that has it, or is to build 
           expect census.progress.is_durable[id]
           if project.lineage.is_original(id) { continue }
           expect not census.members.any(member => member.held.has(id))
-          expect not shares.any((_, other) => other.to_build.has(id))
+          expect not shares.any((_, other) => other.pieces().has(id))
         } else {
           expect will_have.has((holder, id)) and shares[holder].to_send[id].has(node)
         }
@@ -151,7 +152,6 @@ fn waits_needlessly(lineage: Lineage, census: Census) -> Bool {
   shares = census.members.map(member => orders_for(member.worker, lineage, census))
   var arrivals = arrivals_in(census)
   for at, share in shares {
-    expect share.jobs.map(job => job.piece).sorted() == share.to_build
     for job in share.jobs { arrivals[job.piece][nodes[at]] = job.done_at }
   }
 
