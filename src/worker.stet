@@ -9,10 +9,6 @@ import ./requests { Requests }
 import ./tables { Rows }
 import ./vault { SavedCopy }
 
-// How long a worker waits for the parents of its next job, before it starts a later one. Other
-// members count on its order, so two messages that swap places on the way shouldn't change that.
-const turn_wait = 400ms
-
 // How long after starting or finishing a job a worker's load counts, so that a piece which is just
 // being handed over doesn't make anyone look idle.
 const settling_time = 1s
@@ -30,11 +26,9 @@ pub type Worker {
   requests: Requests,  // and of their pieces to fetch
   early_jobs: List<Job> = [],  // those that it finishes ahead of schedule, as they were scheduled
   set_aside: Map<(PieceId, Address), Frozen<Rows>> = Map(),  // what arrived while it was paused
-  is_alone: Bool = false,  // it's the only member of its round
   is_starting: Bool = false,  // its first job of the round waits only for transfers
   changed_at: Duration = 0s,  // when it last started or finished a job
   has_news: Bool = false,  // it has started or gained a piece since the census
-  waits_until: Duration? = none,  // when it may pass over its next job
   lease_until: Duration = 0s,
   is_durable: Frozen<List<Bool>>,    // as last heard from the coordinator
   open_results: List<PieceId> = [],  // those that it holds and has to deliver in this round
@@ -46,7 +40,7 @@ pub data TooLarge { piece: Text }
 
 pub fn Worker.new(id: WorkerId, lineage: Frozen<Lineage>, time_per_row: Duration) -> Worker {
   is_durable = Frozen.of(List.filled(lineage.pieces.size, false))
-  backlog = Backlog.new(lineage.value, [], Map())
+  backlog = Backlog.new(lineage.value, [], Map(), is_alone: true)
   Worker { id, lineage, time_per_row, backlog, requests: Requests.new(Orders {}), is_durable }
 }
 
@@ -96,14 +90,12 @@ pub fn Worker.receive(edit self, now: Duration, envelope: Envelope) {
 
 fn Worker.begin_round(edit self, now: Duration, census: Census) {
   orders = orders_for(@id, @lineage.value, census)
-  @backlog = Backlog.new(@lineage.value, orders.jobs, @held)
+  @backlog = Backlog.new(@lineage.value, orders.jobs, @held, is_alone: census.members.size == 1)
   @requests = Requests.new(orders)
   @is_paused = false
-  @is_alone = census.members.size == 1
   @is_starting = orders.jobs.first() is some(job)
     and not @lineage.pieces[job.piece].parents.any(id => orders.due_at.has(id))
   @has_news = false
-  @waits_until = none
   @early_jobs.clear()
   @open_results = census.progress.unfinished.filter(id => orders.to_send.has(id) and @held.has(id))
   @is_durable = Frozen.of(census.progress.is_durable)
@@ -139,17 +131,15 @@ fn Worker.finish_job(edit self, now: Duration, edit indexes: Indexes) {
 
 fn Worker.start_next_job(edit self, now: Duration) {
   if @is_paused or @job is not none or now >= @lease_until { return }
-  is_in_turn = not @backlog.is_ready_out_of_turn()
-  if not is_in_turn and not @is_alone {
-    until = @waits_until else (now + turn_wait)
-    if @waits_until is none { @outbox.alarm = until }
-    @waits_until = until
-    if now < until { return }
+  match @backlog.take_next(now) {
+    :start(scheduled) => @start_job(now, scheduled)
+    :wake_at(time) => @outbox.alarm = time
+    :stay_idle => {}
   }
+}
 
-  scheduled = @backlog.take_ready() else return
+fn Worker.start_job(edit self, now: Duration, scheduled: Job) {
   id = scheduled.piece
-  if is_in_turn { @waits_until = none }
   done_at = now + @lineage.value.time_to_compute(id)
   if done_at < scheduled.done_at and @orders.to_send.has(id) { @early_jobs.push(scheduled) }
   @job = Job { piece: id, done_at }
