@@ -3,15 +3,12 @@ import ./backlog { Backlog }
 import ./copies
 import ./journal { Outbox }
 import ./lineage { Indexes, Lineage, PieceId }
+import ./load { LoadGauge }
 import ./orders { Orders, orders_for }
 import ./protocol { Address, Census, Envelope, Heartbeat, Inventory, Job, Load, Message, WorkerId }
 import ./requests { Requests }
 import ./tables { Rows }
 import ./vault { SavedCopy }
-
-// How long after starting or finishing a job a worker's load counts, so that a piece which is just
-// being handed over doesn't make anyone look idle.
-const settling_time = 1s
 
 pub type Worker {
   pub readonly id: WorkerId,
@@ -26,9 +23,7 @@ pub type Worker {
   requests: Requests,  // and of their pieces to fetch
   early_jobs: List<Job> = [],  // those that it finishes ahead of schedule, as they were scheduled
   set_aside: Map<(PieceId, Address), Frozen<Rows>> = Map(),  // what arrived while it was paused
-  is_starting: Bool = false,  // its first job of the round waits only for transfers
-  changed_at: Duration = 0s,  // when it last started or finished a job
-  has_news: Bool = false,  // it has started or gained a piece since the census
+  gauge: LoadGauge = LoadGauge.new(),
   lease_until: Duration = 0s,
   is_durable: Frozen<List<Bool>>,    // as last heard from the coordinator
   open_results: List<PieceId> = [],  // those that it holds and has to deliver in this round
@@ -93,9 +88,10 @@ fn Worker.begin_round(edit self, now: Duration, census: Census) {
   @backlog = Backlog.new(@lineage.value, orders.jobs, @held, is_alone: census.members.size == 1)
   @requests = Requests.new(orders)
   @is_paused = false
-  @is_starting = orders.jobs.first() is some(job)
-    and not @lineage.pieces[job.piece].parents.any(id => orders.due_at.has(id))
-  @has_news = false
+  @gauge.note_round(
+    is_starting: orders.jobs.first() is some(job)
+      and not @lineage.pieces[job.piece].parents.any(id => orders.due_at.has(id))
+  )
   @early_jobs.clear()
   @open_results = census.progress.unfinished.filter(id => orders.to_send.has(id) and @held.has(id))
   @is_durable = Frozen.of(census.progress.is_durable)
@@ -118,7 +114,7 @@ fn Worker.finish_job(edit self, now: Duration, edit indexes: Indexes) {
   }
 
   @hold(id, rows)
-  @changed_at = now
+  @gauge.note_finish(now)
   @outbox.events.push(:built(@id, id))
   for consumer in @consumers(id) {
     @send(consumer, :piece(id, rows))
@@ -143,9 +139,7 @@ fn Worker.start_job(edit self, now: Duration, scheduled: Job) {
   done_at = now + @lineage.value.time_to_compute(id)
   if done_at < scheduled.done_at and @orders.to_send.has(id) { @early_jobs.push(scheduled) }
   @job = Job { piece: id, done_at }
-  @changed_at = now
-  @is_starting = false
-  @has_news = true
+  @gauge.note_start(now)
   @outbox.alarm = done_at
   @outbox.events.push(:started(@id, id))
 }
@@ -167,7 +161,7 @@ fn Worker.accept(edit self, id: PieceId, rows: Frozen<Rows>, from: Address) {
 
 fn Worker.hold(edit self, id: PieceId, rows: Frozen<Rows>) {
   @held[id] = rows
-  @has_news = true
+  @gauge.note_piece()
   @backlog.supply(id)
 }
 
@@ -220,17 +214,14 @@ fn Worker.send_heartbeat(edit self, now: Duration) {
   @send(:coordinator, :heartbeat(Heartbeat { sent_at: now, inventory, load: @load(now) }))
 }
 
-// It's idle or backed up only if a new round could change that.
 fn Worker.load(self, now: Duration) -> Load {
-  if @is_paused or now < @changed_at + settling_time { return :busy }
-  waiting = @backlog.first_ready()
-    else return if @job is none and not @is_starting { :idle } else { :busy }
+  if @is_paused { return :busy }
+  @gauge.load(now, @job, @backlog.first_ready()?.piece, id => @time_to_send_parents(id))
+}
 
-  // With a piece ready and no job, it only lacks a lease.
-  job = @job else return :busy
-  if not @has_news { return :busy }
-  rows = @lineage.pieces[waiting.piece].parents.map(id => @held[id].value.size).max() else 0
-  :backed_up(job.done_at - @time_per_row * rows - settling_time)
+// They travel side by side, so the largest one decides.
+fn Worker.time_to_send_parents(self, id: PieceId) -> Duration {
+  @time_per_row * (@lineage.pieces[id].parents.map(parent => @held[parent].value.size).max() else 0)
 }
 
 fn Worker.send_if_held(edit self, to: Address, id: PieceId) {
