@@ -1,7 +1,10 @@
 import ./journal { Event }
+import ./protocol { Address, Inventory, Load }
 import ./samples {
   ann, bob, chairs_project, north_parts, north_total, order, rows_of_size, south_total,
 }
+
+const bob_reborn = WorkerId { machine: 2, life: 1 }
 
 // Returns a coordinator that has called round 1, with room for one row.
 fn new_coordinator() -> Coordinator {
@@ -26,6 +29,10 @@ fn Coordinator.hear(
 fn Coordinator.hear_inventory(edit self, now: Duration, worker: WorkerId, round: Size) -> Outbox {
   inventory = Frozen.of(Inventory { worker, held: [] })
   @hear(now, worker, round, :heartbeat(Heartbeat { sent_at: now, inventory }))
+}
+
+fn Coordinator.members(self) -> List<WorkerId> {
+  [ann, bob, bob_reborn].filter(worker => @rounds.standing(worker) is :member)
 }
 
 fn working_coordinator() -> Coordinator {
@@ -164,8 +171,6 @@ test "a new round is called if one member is idle while another is backed up" {
   coordinator.tick(10s)
   expect coordinator.take_outbox().envelopes.count(each => each.message is :roll_call) == calls
 }
-
-const bob_reborn = WorkerId { machine: 2, life: 1 }
 
 fn called(outbox: Outbox) -> List<Address> {
   outbox.envelopes.filter(each => each.message is :roll_call).map(each => each.to)

@@ -110,7 +110,7 @@ fn Simulation.is_over(self) -> Bool {
 
 // A run gives up only once the coordinator has noticed that its last worker is gone.
 fn Simulation.is_hopeless(self) -> Bool {
-  not @coordinator.has_members() and @machines.all((machine, _) => {
+  not @coordinator.rounds.has_members() and @machines.all((machine, _) => {
     is_gone_for_good(@faults.crashes, machine, @now)
       or is_gone_for_good(@faults.network.cuts, machine, @now)
   })
