@@ -1,6 +1,6 @@
 // The record of how each piece is derived. It holds no figures.
 import ./plan { Seconds, Table, TableId }
-import ./tables { Index, Key, Rows, Side }
+import ./tables { Key }
 
 pub type PieceId = Size
 
@@ -70,37 +70,6 @@ pub fn Lineage.time_to_compute(self, id: PieceId) -> Duration {
 
 pub fn Lineage.is_pinned(self, id: PieceId) -> Bool {
   @tables[@pieces[id].table].step is some(step) and step.is_pinned
-}
-
-// The indexes of large pieces that several small ones are multiplied by, for each step that does
-// so. With them, a product takes time only for its own rows.
-pub type Indexes = Map<(TableId, PieceId), Index>
-
-// Computes a derived piece from the rows of its parents, which `held` has to have.
-pub fn Lineage.compute(
-  self,
-  id: PieceId,
-  held: Map<PieceId, Frozen<Rows>>,
-  edit indexes: Indexes,
-) -> Rows {
-  piece = @pieces[id]
-  step = @tables[piece.table].step else panic("an original input can't be computed")
-  parents = piece.parents.map(parent => held[parent])
-  if step.operation is :multiply(join) and parents is [left, right] {
-    (side, parent, larger, smaller) = if left.value.size > right.value.size {
-      (Side.left, piece.parents[0], left, right)
-    } else {
-      (Side.right, piece.parents[1], right, left)
-    }
-
-    // A parent that's split as finely as its child has no other child in this step.
-    if @pieces[parent].label.size < piece.label.size {
-      index = indexes.get_or_insert_by((piece.table, parent), () => join.index(side, [larger]))
-      return join.multiply(index, [smaller])
-    }
-  }
-
-  step.operation.apply(parents[..piece.left_count], parents[piece.left_count..])
 }
 
 // Returns a name such as "regional[north] r2", with the revision in which the piece first appears.

@@ -1,8 +1,9 @@
 // Runs the nodes on a simulated clock, passes their messages through the network, and crashes
 // machines. Nodes learn nothing from it but their messages and the time.
+import ./calculator { Calculator }
 import ./coordinator { Coordinator }
 import ./journal { Entry, Event, Outbox }
-import ./lineage { Indexes, Lineage }
+import ./lineage { Lineage }
 import ./network { Conditions, Network, Outage }
 import ./plan { Plan }
 import ./protocol { Address, Envelope, WorkerId, heartbeat_interval }
@@ -62,7 +63,7 @@ type Simulation {
   network: Network,
   coordinator: Coordinator,
   machines: Map<Size, Machine> = Map(),
-  indexes: Indexes = Map(),  // shared by the workers, since they change no figure or time
+  calculator: Calculator = Calculator.new(),  // shared, since its indexes change no figure or time
   now: Duration = 0s,
   agenda: Heap<Scheduled> = Heap(),
   scheduled_count: Int = 0,
@@ -134,7 +135,7 @@ fn Simulation.step(edit self) {
     :recover(machine) => @recover(machine)
     :tick(node) => @tick(node)
     :alarm(id) => if edit @machines[id.machine].worker is some(worker) and worker.id == id {
-      worker.wake(next.at, edit @indexes)
+      worker.wake(next.at, edit @calculator)
       @flush(:worker(id))
     }
     :arrive(envelope) => @deliver(envelope)

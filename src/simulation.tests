@@ -426,14 +426,14 @@ fn make_slow_plan(seed: Int, time_per_row: Duration) -> Plan {
 
 fn longest_transfer(sample: Plan) -> Duration {
   project = splitting.split(sample)
-  var held = Map<PieceId, Frozen<Rows>>(), indexes = Indexes()
+  var held = Map<PieceId, Frozen<Rows>>(), calculator = Calculator.new()
   for release in project.releases {
     for id, rows in release.originals { held[id] = rows }
   }
 
   for id in 0..project.lineage.pieces.size {
     if not held.has(id) {
-      held[id] = Frozen.of(project.lineage.compute(id, held, edit indexes))
+      held[id] = Frozen.of(calculator.compute(project.lineage, id, held))
     }
   }
 
@@ -558,10 +558,10 @@ test "a piece that reaches its worker isn't thrown away, whatever happens to bys
 // for two heartbeats.
 fn one_at_a_time(sample: Plan) -> Duration {
   project = splitting.split(sample)
-  var held = copy project.releases[0].originals, indexes = Indexes(), total = 0s
+  var held = copy project.releases[0].originals, calculator = Calculator.new(), total = 0s
   for id, piece in project.lineage.pieces {
     if piece.first_revision > 0 or held.has(id) { continue }
-    held[id] = Frozen.of(project.lineage.compute(id, held, edit indexes))
+    held[id] = Frozen.of(calculator.compute(project.lineage, id, held))
     total += Duration.from_seconds(piece.seconds)
     for sent in piece.parents + [id] {
       total += sample.time_per_row * held[sent].value.size + heartbeat_interval * 2

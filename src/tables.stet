@@ -26,24 +26,32 @@ pub data Overflow {}
 
 pub fn select(key: [Text], columns: [Size]) -> Key { columns.map(column => key[column]) }
 
-// Each operand comes as pieces that have no key in common. `total` and `scale` have no right one.
-pub fn Operation.apply(self, left: [Frozen<Rows>], right: [Frozen<Rows>]) -> Rows {
+// Each operand comes as pieces that have no key in common.
+pub fn total(pieces: [Frozen<Rows>], kept: [Size]) -> Rows {
   var rows = Rows()
-  match self {
-    :total(kept) => each_row(left, (key, count) => add_to(edit rows, select(key, kept), count))
-    :scale(times, per) => each_row(left, (key, count) => {
-      rows[key] = count.mul_div(times, per, :up) else fail Overflow {}
-    })
-    :add => for pieces in [left, right] {
-      each_row(pieces, (key, count) => add_to(edit rows, key, count))
-    }
-    :subtract => {
-      each_row(left, (key, count) => rows[key] = count)
-      for piece in right { subtract_from(edit rows, piece.value) }
-    }
-    :multiply(join) => rows = join.multiply(join.index(:right, right), left)
+  each_row(pieces, (key, count) => add_to(edit rows, select(key, kept), count))
+  rows
+}
+
+pub fn scale(pieces: [Frozen<Rows>], times: Quantity, per: Divisor) -> Rows {
+  var rows = Rows()
+  each_row(pieces, (key, count) => rows[key] = count.mul_div(times, per, :up) else fail Overflow {})
+  rows
+}
+
+pub fn add(left: [Frozen<Rows>], right: [Frozen<Rows>]) -> Rows {
+  var rows = Rows()
+  for pieces in [left, right] {
+    each_row(pieces, (key, count) => add_to(edit rows, key, count))
   }
 
+  rows
+}
+
+pub fn subtract(left: [Frozen<Rows>], right: [Frozen<Rows>]) -> Rows {
+  var rows = Rows()
+  each_row(left, (key, count) => rows[key] = count)
+  for piece in right { subtract_from(edit rows, piece.value) }
   rows
 }
 

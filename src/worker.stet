@@ -1,7 +1,8 @@
 // The rules that each worker follows. All of its state is in memory, and a crash loses it.
+import ./calculator { Calculator }
 import ./copies
 import ./journal { Outbox }
-import ./lineage { Indexes, Lineage, PieceId }
+import ./lineage { Lineage, PieceId }
 import ./load { LoadGauge }
 import ./protocol { Address, Census, Envelope, Heartbeat, Inventory, Job, Load, Message, WorkerId }
 import ./share { Share }
@@ -85,14 +86,14 @@ fn Worker.begin_round(edit self, now: Duration, census: Census) {
 }
 
 // Runs when an alarm goes off.
-pub fn Worker.wake(edit self, now: Duration, edit indexes: Indexes) {
-  if @job?.done_at == now { @finish_job(now, edit indexes) } else { @start_next_job(now) }
+pub fn Worker.wake(edit self, now: Duration, edit calculator: Calculator) {
+  if @job?.done_at == now { @finish_job(now, edit calculator) } else { @start_next_job(now) }
 }
 
-fn Worker.finish_job(edit self, now: Duration, edit indexes: Indexes) {
+fn Worker.finish_job(edit self, now: Duration, edit calculator: Calculator) {
   job = @job.take() else panic("there's no job to finish")
   id = job.piece
-  rows = Frozen.of(@lineage.value.compute(id, @held, edit indexes)) catch _ {
+  rows = Frozen.of(calculator.compute(@lineage.value, id, @held)) catch _ {
     fail TooLarge { piece: @lineage.value.name(id) }
   }
 

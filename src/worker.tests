@@ -22,8 +22,8 @@ fn briefed_worker() -> Worker {
 }
 
 fn Worker.wake_at(edit self, now: Duration) {
-  var indexes = Indexes()
-  @wake(now, edit indexes)
+  var calculator = Calculator.new()
+  @wake(now, edit calculator)
 }
 
 fn Worker.messages_at_tick(edit self, now: Duration) -> List<Message> {
