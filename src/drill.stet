@@ -3,14 +3,15 @@ import parallel
 import unicode { Align }
 import ./network { Conditions }
 import ./plan { Plan }
-import ./report { check_figures, nearest_second, ready_time, work }
+import ./report { check_figures, ready_time }
 import ./scores { BudgetRuns, Score, Scoreboard, Times }
 import ./simulation { Faults, Outcome }
 import ./splitting { Project }
-import ./trials { Schedule, Trial }
+import ./times { format_seconds, nearest_second }
+import ./trials { CrashTimes, Trial }
 
 // `budgets` are as the user gave them.
-pub data Drill { schedule: Schedule, budgets: List<Size>, deadline: Int? = none }
+pub data Drill { crash_times: CrashTimes, budgets: List<Size>, deadline: Int? = none }
 
 pub data Findings { trials: List<Trial>, board: Scoreboard }
 
@@ -20,7 +21,7 @@ pub fn Drill.run(self, plan: Plan, project: Project, faults: Faults) -> Findings
   var budgeted = Plan { ..plan, budget_rows: 0 }
   undisturbed = simulation.run(budgeted, project, Faults {})
   end_seconds = undisturbed.ended_at.seconds()
-  listed = @schedule.trials(end_seconds, plan.workers, faults.network.seed, budgets.size)
+  listed = @crash_times.trials(end_seconds, plan.workers, faults.network.seed, budgets.size)
 
   var results = List<BudgetRuns>()
   for budget in budgets {
@@ -79,7 +80,7 @@ fn score_table(rows: [Score]) -> Text {
   for score in rows {
     var cells: List<Text> = ["{score.budget}", "{score.gave_up}"]
     for time in [score.mean_computing, score.mean_wait, score.longest_wait?.seconds] {
-      cells.push(if time is some(seconds) { work(seconds) } else { "-" })
+      cells.push(if time is some(seconds) { format_seconds(seconds) } else { "-" })
     }
 
     if score.late is some(count) { cells.push("{count}") }

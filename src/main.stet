@@ -9,7 +9,7 @@ import ./report { Runs }
 import ./simulation { Faults }
 import ./splitting { Project }
 import ./timeline
-import ./trials { Refusal, Schedule }
+import ./trials { Refusal, CrashTimes }
 import ./worker { TooLarge }
 
 // Computes a forecast on simulated workers, and reports what their saved copies spared.
@@ -23,7 +23,7 @@ data Options {
   workers: WorkerCount?,  // use this many workers, and not the plan's number
   budget: Size?,          // use this budget in rows, and not the plan's
   timeline: Bool,         // list every event before the report
-  drill: Schedule?,       // choose a budget, by trying crashes EVERY seconds apart that last DOWN
+  drill: CrashTimes?,     // choose a budget, by trying crashes EVERY seconds apart that last DOWN
   budgets: Budgets?,      // drill with these budgets and 0, and not with the plan's
   deadline: Deadline?,    // count a drill's run as late if a forecast takes longer
 }
@@ -108,9 +108,9 @@ fn run(options: Options) {
   faults = faults_for(options, chosen.workers)
   project = splitting.split(chosen)
   {
-    if options.drill is some(schedule) {
+    if options.drill is some(crash_times) {
       budgets = options.budgets?.rows else [chosen.budget_rows]
-      run_drill(chosen, project, faults, Drill { schedule, budgets, deadline: options.deadline })
+      run_drill(chosen, project, faults, Drill { crash_times, budgets, deadline: options.deadline })
     } else {
       run_once(chosen, project, faults, with_timeline: options.timeline)
     }

@@ -5,6 +5,7 @@ import ./drill_model { Request }
 import ./model
 import ./printed { seconds_after, time_after }
 import ./samples { chairs, make_faults, two_regions, with_pin }
+import ./times { format_time }
 
 fn with_plan(source: Str, scene: fn()) {
   scenarios.run(main, autostart: false, files: [("plan", source)], scene)
@@ -421,12 +422,12 @@ fn comparison(asked: CommandResult, bare: CommandResult) -> Text {
   (words, verb) = if bare.exit_code == 0 { ("Finished", "finish") } else { ("Gave up", "give up") }
   end = time_after("{words} at", bare.stdout) else panic("no end is given")
   computed = computing_time(bare.stdout)
-  line = "With no copies, they compute for {report.clock(computed)} and {verb} at {end}."
+  line = "With no copies, they compute for {format_time(computed)} and {verb} at {end}."
   if asked.exit_code != 0 or bare.exit_code != 0 { return line }
 
   spared = computed - computing_time(asked.stdout)
   effect = if spared < 0s { "cost" } else { "spared" }
-  "{line} Copies really {effect} {report.clock(spared.abs())}."
+  "{line} Copies really {effect} {format_time(spared.abs())}."
 }
 
 test "what's said of a run with no copies is what --budget 0 prints" with scenarios {

@@ -1,5 +1,6 @@
 // The simulated network, which delays, reorders and loses messages. A seed repeats it exactly.
 import random
+import ./digits { read_number }
 import ./plan { Seconds }
 import ./protocol { Address, Envelope, Message }
 
@@ -26,8 +27,6 @@ pub Outage is FromText {
     outage
   }
 }
-
-pub fn read_number(digits: Str) -> u32? { u32.of(try digits.to_u64()) }
 
 pub data Conditions {
   loss_percent: LossPercent = 0,

@@ -7,6 +7,7 @@ import ./plan { Plan }
 import ./savings
 import ./simulation { Outcome }
 import ./splitting { Project, Release }
+import ./times { format_seconds, format_time, nearest_second }
 
 // The run that was asked for, and those that it's compared with.
 pub data Runs {
@@ -24,13 +25,6 @@ pub fn report(plan: Plan, project: Project, runs: Runs) -> Text {
   sections.join("\n")
 }
 
-// Formats a time as hours, minutes and seconds.
-pub fn clock(time: Duration) -> Text { work(time.seconds()) }
-
-pub fn work(seconds: Int) -> Text {
-  "{seconds / 3600}:{(seconds / 60 % 60).zero_pad(2)}:{(seconds % 60).zero_pad(2)}"
-}
-
 fn forecast(plan: Plan, project: Project, outcome: Outcome, revision: Size) -> Text {
   table = plan.forecast()
   title = "Forecast {printf.replace_control_chars(table.name)}, revision {revision + 1}"
@@ -40,7 +34,7 @@ fn forecast(plan: Plan, project: Project, outcome: Outcome, revision: Size) -> T
   for key in rows.keys().sorted() { lines.push((copy key) + [rows[key].with_commas()]) }
   alignments = List.filled(table.columns.size, Align.left) + [Align.right]
   ready_at = ready_time(project.releases[revision], outcome.journal)
-  "{title}, ready at {clock(ready_at)}\n" + unicode.format_table(lines, alignments)
+  "{title}, ready at {format_time(ready_at)}\n" + unicode.format_table(lines, alignments)
 }
 
 pub fn ready_time(release: Release, journal: [Entry]) -> Duration {
@@ -63,13 +57,13 @@ fn copies(plan: Plan, lineage: Lineage, journal: [Entry]) -> Text {
       "{account.rows}",
       state,
       "{account.reads}",
-      work(account.spared_seconds),
+      format_seconds(account.spared_seconds),
     ])
     spared_seconds += account.spared_seconds
     if account.is_kept { kept_rows += account.rows }
   }
 
-  lines.push(["total", "{kept_rows}", "kept", "", work(spared_seconds)])
+  lines.push(["total", "{kept_rows}", "kept", "", format_seconds(spared_seconds)])
   "{title}\n" + unicode.format_table(lines, [:left, :right, :left, :right, :right])
 }
 
@@ -85,12 +79,17 @@ fn recovery(lineage: Lineage, journal: [Entry]) -> Text {
     :started(worker, id) = entry.event else continue
     if seen.add(id) { continue }
     seconds = lineage.pieces[id].seconds
-    lines.push([lineage.name(id), "{worker.machine}", clock(entry.at), work(seconds)])
+    lines.push([
+      lineage.name(id),
+      "{worker.machine}",
+      format_time(entry.at),
+      format_seconds(seconds),
+    ])
     total_seconds += seconds
   }
 
   if lines.size == 1 { return "{title}: nothing\n" }
-  lines.push(["total", "", "", work(total_seconds)])
+  lines.push(["total", "", "", format_seconds(total_seconds)])
   "{title}\n" + unicode.format_table(lines, [:left, :right, :right, :right])
 }
 
@@ -105,28 +104,26 @@ pub fn check_figures(outcome: Outcome, undisturbed: Outcome) {
 fn verdict(outcome: Outcome, undisturbed: Outcome) -> Text {
   check_figures(outcome, undisturbed)
   if not outcome.is_complete() {
-    return "Gave up at {clock(outcome.ended_at)}, with no workers left.\n"
+    return "Gave up at {format_time(outcome.ended_at)}, with no workers left.\n"
   }
 
-  "Finished at {clock(outcome.ended_at)}. "
-    + "An undisturbed run gives the same figures at {clock(undisturbed.ended_at)}.\n"
+  "Finished at {format_time(outcome.ended_at)}. "
+    + "An undisturbed run gives the same figures at {format_time(undisturbed.ended_at)}.\n"
 }
 
 fn computing(outcome: Outcome, without_copies: Outcome?) -> Text {
   seconds = nearest_second(outcome.computing_time())
-  var text = "Workers computed for {work(seconds)} in all.\n"
+  var text = "Workers computed for {format_seconds(seconds)} in all.\n"
   other = without_copies else return text
 
   other_seconds = nearest_second(other.computing_time())
   ending = if other.is_complete() { "finish" } else { "give up" }
-  text += "With no copies, they compute for {work(other_seconds)} "
-    + "and {ending} at {clock(other.ended_at)}."
+  text += "With no copies, they compute for {format_seconds(other_seconds)} "
+    + "and {ending} at {format_time(other.ended_at)}."
   if outcome.is_complete() and other.is_complete() {
     spared = other_seconds - seconds
-    text += " Copies really {if spared < 0 { "cost" } else { "spared" }} {work(spared.abs())}."
+    text += " Copies really {if spared < 0 { "cost" } else { "spared" }} {format_seconds(spared.abs())}."
   }
 
   text + "\n"
 }
-
-pub fn nearest_second(time: Duration) -> Int { (time + 500ms).seconds() }

@@ -3,10 +3,11 @@ import unicode
 import ./journal { Entry, Event }
 import ./lineage { Lineage }
 import ./protocol { Address, Census }
-import ./report { clock }
+import ./times { format_time }
 
 pub fn timeline(lineage: Lineage, journal: [Entry]) -> Text {
-  lines: List<List<Text>> = journal.map(entry => [clock(entry.at), describe(lineage, entry.event)])
+  lines: List<List<Text>> =
+    journal.map(entry => [format_time(entry.at), describe(lineage, entry.event)])
   unicode.format_table(lines, [:right, :left])
 }
 

@@ -1,5 +1,6 @@
 // Lists the crashes that a drill tries.
-import ./network { Outage, read_number }
+import ./digits { read_number }
+import ./network { Outage }
 import ./plan { Seconds, WorkerCount }
 
 const max_runs = 10_000
@@ -7,22 +8,22 @@ const max_runs = 10_000
 pub type Interval = Seconds where it >= 1
 
 // Workers crash at each multiple of `interval`, for `down` seconds or else for good.
-pub data Schedule { interval: Interval, down: Seconds? = none }
+pub data CrashTimes { interval: Interval, down: Seconds? = none }
 
-Schedule is Shown {
+CrashTimes is Shown {
   fn text(self) -> Text {
     if @down is some(down) { "{@interval}+{down}" } else { "{@interval}" }
   }
 }
 
-pub Schedule is FromText {
+pub CrashTimes is FromText {
   misfit = "must be EVERY or EVERY+DOWN, in whole seconds, and EVERY can't be 0"
 
-  fn read(text: Str) -> Schedule? {
+  fn read(text: Str) -> CrashTimes? {
     (interval, down) = text.cut('+')
-    var schedule = Schedule { interval: try Interval.of(try read_number(interval)) }
-    if down is some(digits) { schedule.down = try read_number(digits) }
-    schedule
+    var times = CrashTimes { interval: try Interval.of(try read_number(interval)) }
+    if down is some(digits) { times.down = try read_number(digits) }
+    times
   }
 }
 
@@ -37,7 +38,7 @@ pub table Refusal | message: Str {
 }
 
 // Lists the trials before `end_seconds`, which is when an undisturbed run ends.
-pub fn Schedule.trials(
+pub fn CrashTimes.trials(
   self,
   end_seconds: Int,
   workers: WorkerCount,
@@ -75,7 +76,7 @@ pub fn Schedule.trials(
 }
 
 // Returns the machines that crash together, for each of the trials at one time.
-fn Schedule.groups(self, workers: WorkerCount) -> List<List<Size>> {
+fn CrashTimes.groups(self, workers: WorkerCount) -> List<List<Size>> {
   machines = List.filled_by(workers, at => Size(at + 1))
   var groups: List<List<Size>> = machines.map(machine => [machine])
   if @down is not none and workers > 1 { groups.push(machines) }

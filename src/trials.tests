@@ -1,25 +1,25 @@
 fn listed(
-  schedule: Str,
+  times: Str,
   end: Int,
   workers: WorkerCount,
   seed: Int = 1,
   budgets: Size = 1,
 ) -> List<Text> {
-  parsed = Schedule.read(schedule) else panic("not a schedule")
+  parsed = CrashTimes.read(times) else panic("not EVERY or EVERY+DOWN")
   parsed.trials(end, workers, seed, budgets).map(trial => {
     "{trial.seed}: {trial.crashes.map(crash => "{crash}").join(" ")}"
   })
 }
 
-test "a schedule has the limits of a crash, and its interval can't be 0" {
+test "a drill's times have the limits of a crash, and their interval can't be 0" {
   for text in ["1", "150+10", "5+0", "4294967295+4294967295"] {
-    expect Schedule.read(text) is some(schedule) and "{schedule}" == text
+    expect CrashTimes.read(text) is some(times) and "{times}" == text
   }
 
   for text in [
     "", "0", "0+5", "+5", "5+", "5++1", "5+1+1", "-5", "1.5", "4294967296", "1+4294967296",
   ] {
-    expect Schedule.read(text) is none
+    expect CrashTimes.read(text) is none
   }
 }
 
