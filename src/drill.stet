@@ -2,10 +2,10 @@
 import parallel
 import unicode { Align }
 import ./network { Conditions }
+import ./outcome { Outcome }
 import ./plan { Plan }
-import ./report { check_figures, ready_time }
 import ./scores { BudgetRuns, Score, Scoreboard, Times }
-import ./simulation { Faults, Outcome }
+import ./simulation { Faults }
 import ./splitting { Project }
 import ./times { format_seconds, nearest_second }
 import ./trials { CrashTimes, Trial }
@@ -52,10 +52,10 @@ fn faults_in(trial: Trial, given: Faults) -> Faults {
 // Makes one run, and rounds its times as its own report would. Returns none if it gave up.
 fn measure(plan: Plan, project: Project, faults: Faults, undisturbed: Outcome) -> Times? {
   outcome = simulation.run(plan, project, faults)
-  check_figures(outcome, undisturbed)
+  outcome.check_figures(undisturbed)
   if not outcome.is_complete() { return none }
 
-  waits = project.releases.map(release => ready_time(release, outcome.journal) - release.at)
+  waits = project.releases.map(release => outcome.ready_time(release) - release.at)
   wait = waits.max() else panic("every plan has a first revision")
   Times { computing: nearest_second(outcome.computing_time()), wait: wait.seconds() }
 }

@@ -92,7 +92,7 @@ fn faults_for(options: Options, workers: WorkerCount) -> Faults {
 }
 
 fn simulate_all(chosen: Plan, project: Project, faults: Faults) -> Runs {
-  Runs {
+  Runs.checked(
     asked: simulation.run(chosen, project, faults),
     undisturbed: simulation.run(chosen, project, Faults {}),
     without_copies: if chosen.budget_rows > 0 {
@@ -100,7 +100,7 @@ fn simulate_all(chosen: Plan, project: Project, faults: Faults) -> Runs {
     } else {
       none
     },
-  }
+  )
 }
 
 fn run(options: Options) {

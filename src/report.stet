@@ -3,17 +3,27 @@ import printf
 import unicode { Align }
 import ./journal { Entry }
 import ./lineage { Lineage, PieceId }
+import ./outcome { Outcome }
 import ./plan { Plan }
 import ./savings
-import ./simulation { Outcome }
-import ./splitting { Project, Release }
+import ./splitting { Project }
 import ./times { format_seconds, format_time, nearest_second }
 
 // The run that was asked for, and those that it's compared with.
-pub data Runs {
-  asked: Outcome,
+pub type Runs {
+  pub readonly asked: Outcome,
   undisturbed: Outcome,      // with no faults
   without_copies: Outcome?,  // with the same faults, or none if the budget is 0 already
+}
+
+// This is the only way to make a Runs, so no report is written before its figures are checked.
+pub fn Runs.checked(
+  take asked: Outcome,
+  take undisturbed: Outcome,
+  take without_copies: Outcome?,
+) -> Runs {
+  asked.check_figures(undisturbed)
+  Runs { asked, undisturbed, without_copies }
 }
 
 pub fn report(plan: Plan, project: Project, runs: Runs) -> Text {
@@ -21,7 +31,7 @@ pub fn report(plan: Plan, project: Project, runs: Runs) -> Text {
   var sections = List.filled_by(outcome.forecasts.size, at => forecast(plan, project, outcome, at))
   sections.push(copies(plan, project.lineage, outcome.journal))
   sections.push(recovery(project.lineage, outcome.journal))
-  sections.push(verdict(outcome, runs.undisturbed) + computing(outcome, runs.without_copies))
+  sections.push(verdict(runs) + computing(outcome, runs.without_copies))
   sections.join("\n")
 }
 
@@ -33,14 +43,8 @@ fn forecast(plan: Plan, project: Project, outcome: Outcome, revision: Size) -> T
   var lines: List<List<Text>> = [table.columns + ["quantity"]]
   for key in rows.keys().sorted() { lines.push((copy key) + [rows[key].with_commas()]) }
   alignments = List.filled(table.columns.size, Align.left) + [Align.right]
-  ready_at = ready_time(project.releases[revision], outcome.journal)
+  ready_at = outcome.ready_time(project.releases[revision])
   "{title}, ready at {format_time(ready_at)}\n" + unicode.format_table(lines, alignments)
-}
-
-pub fn ready_time(release: Release, journal: [Entry]) -> Duration {
-  results = Set.of(release.results)
-  last = journal.last_where(entry => entry.event is :delivered(id) and results.has(id))
-  max(release.at, last?.at else release.at)
 }
 
 fn copies(plan: Plan, lineage: Lineage, journal: [Entry]) -> Text {
@@ -93,22 +97,14 @@ fn recovery(lineage: Lineage, journal: [Entry]) -> Text {
   "{title}\n" + unicode.format_table(lines, [:left, :right, :right, :right])
 }
 
-pub fn check_figures(outcome: Outcome, undisturbed: Outcome) {
-  for revision, rows in outcome.forecasts {
-    if rows is not none and rows != undisturbed.forecasts[revision] {
-      panic("a recovered forecast differs from the undisturbed one")
-    }
-  }
-}
-
-fn verdict(outcome: Outcome, undisturbed: Outcome) -> Text {
-  check_figures(outcome, undisturbed)
+fn verdict(runs: Runs) -> Text {
+  outcome = runs.asked
   if not outcome.is_complete() {
     return "Gave up at {format_time(outcome.ended_at)}, with no workers left.\n"
   }
 
   "Finished at {format_time(outcome.ended_at)}. "
-    + "An undisturbed run gives the same figures at {format_time(undisturbed.ended_at)}.\n"
+    + "An undisturbed run gives the same figures at {format_time(runs.undisturbed.ended_at)}.\n"
 }
 
 fn computing(outcome: Outcome, without_copies: Outcome?) -> Text {

@@ -10,14 +10,15 @@ fn outcome_with(row_count: Size) -> Outcome {
   }
 }
 
+fn verdict_on(asked_rows: Size, undisturbed_rows: Size) -> Text {
+  verdict(Runs.checked(outcome_with(asked_rows), outcome_with(undisturbed_rows), none))
+}
+
 test "figures that differ from the undisturbed run's are never called the same" {
-  expect verdict(outcome_with(2), outcome_with(2)).contains("gives the same figures")
+  expect verdict_on(2, 2).contains("gives the same figures")
 
   sim.allow_panics(1)
-  expect tasks.isolated(() => verdict(outcome_with(2), outcome_with(3))) fails tasks.StopReport {
-    reason: :panic,
-    ..,
-  }
+  expect tasks.isolated(() => verdict_on(2, 3)) fails tasks.StopReport { reason: :panic, .. }
 }
 
 fn busy_for(time: Duration) -> Outcome {

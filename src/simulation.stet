@@ -5,6 +5,7 @@ import ./coordinator { Coordinator }
 import ./journal { Entry, Event, Outbox }
 import ./lineage { Lineage }
 import ./network { Conditions, Network, Outage }
+import ./outcome { Outcome }
 import ./plan { Plan }
 import ./protocol { Address, Envelope, WorkerId, heartbeat_interval }
 import ./splitting { Project, Release }
@@ -12,29 +13,6 @@ import ./tables { Rows }
 import ./worker { Worker }
 
 pub data Faults { crashes: List<Outage> = [], network: Conditions = Conditions {} }
-
-// There's a forecast for each revision, which is none if the workers were all lost first.
-pub data Outcome { forecasts: List<Rows?>, journal: List<Entry>, ended_at: Duration }
-
-pub fn Outcome.is_complete(self) -> Bool { @forecasts.all(forecast => forecast is not none) }
-
-// The time that all the workers spent computing. A piece that's cut short counts until its machine
-// crashes or the run ends.
-pub fn Outcome.computing_time(self) -> Duration {
-  var busy_since = Map<Size, Duration>(), total = 0s
-  for entry in @journal {
-    match entry.event {
-      :started(worker, _) => busy_since[worker.machine] = entry.at
-      :built(WorkerId { machine, .. }, _) | :crashed(machine) => {
-        if busy_since.swap_remove(machine) is some(start) { total += entry.at - start }
-      }
-      else => {}
-    }
-  }
-
-  for _, start in busy_since { total += @ended_at - start }
-  total
-}
 
 type Happening =
   | publish(revision: Size)
