@@ -28,7 +28,7 @@ pub type Standing =
   | earlier_life  // its machine has restarted since
 
 pub type Rounds {
-  roster: Map<Size, Member>,  // by machine
+  roster: List<Member>,  // in order of their machines
   round: Size = 0,
   phase: Phase = :working,
   is_round_due: Bool = false,      // something has changed since the census
@@ -36,35 +36,39 @@ pub type Rounds {
   pace: Pace = Pace.new(),
 }
 
+// `workers` has the first worker of every machine, in order.
 pub fn Rounds.new(workers: [WorkerId]) -> Rounds {
-  Rounds { roster: Map.of(workers, worker => (worker.machine, Member { worker, last_heard: 0s })) }
+  Rounds { roster: workers.map(worker => Member { worker, last_heard: 0s }) }
 }
 
+// Returns the entry for the worker's machine.
+fn Rounds.member(self, worker: WorkerId) -> edit Member { @roster[worker.machine - 1] }
+
 pub fn Rounds.standing(self, worker: WorkerId) -> Standing {
-  latest = @roster[worker.machine]
+  latest = @member(worker)
   if worker.life < latest.worker.life { return :earlier_life }
   if latest.worker != worker or latest.is_written_off { :outsider } else { :member }
 }
 
-pub fn Rounds.has_members(self) -> Bool { @roster.any((_, member) => not member.is_written_off) }
+pub fn Rounds.has_members(self) -> Bool { @roster.any(member => not member.is_written_off) }
 
-pub fn Rounds.round_of(self, worker: WorkerId) -> Size { @roster[worker.machine].round }
+pub fn Rounds.round_of(self, worker: WorkerId) -> Size { @member(worker).round }
 
-pub fn Rounds.is_counted(self, worker: WorkerId) -> Bool { @roster[worker.machine].is_counted }
+pub fn Rounds.is_counted(self, worker: WorkerId) -> Bool { @member(worker).is_counted }
 
 // A lease counts from when the heartbeat was sent, so it has run out by the time that its member is
 // written off.
 pub fn Rounds.lease_end(self, worker: WorkerId, heartbeat: Heartbeat) -> Duration {
-  heartbeat.sent_at + @roster[worker.machine].patience
+  heartbeat.sent_at + @member(worker).patience
 }
 
 pub fn Rounds.note_heard(edit self, now: Duration, worker: WorkerId) {
-  @roster[worker.machine].last_heard = now
+  @member(worker).last_heard = now
 }
 
 // Makes an outsider a member.
 pub fn Rounds.admit(edit self, now: Duration, worker: WorkerId, edit outbox: Outbox) {
-  edit member = @roster[worker.machine]
+  edit member = @member(worker)
   if member.worker == worker {
     // It was only slow. Waiting longer each time lets work finish on even a very bad network.
     member.last_heard = now
@@ -75,7 +79,7 @@ pub fn Rounds.admit(edit self, now: Duration, worker: WorkerId, edit outbox: Out
   }
 
   // It gets no lease until it has heard of this round, so it can't follow earlier orders.
-  @roster[worker.machine].round = @round
+  @member(worker).round = @round
   outbox.events.push(:joined(worker))
   if edit @phase is :calling(roll_call) {
     roll_call.add_latecomer(worker)
@@ -87,7 +91,7 @@ pub fn Rounds.admit(edit self, now: Duration, worker: WorkerId, edit outbox: Out
 
 // Runs at every heartbeat interval. Workers that joined during a roll call get until now to answer.
 pub fn Rounds.tick(edit self, now: Duration, edit outbox: Outbox) {
-  for _, edit member in @roster {
+  for edit member in @roster {
     if member.is_written_off or now < member.last_heard + member.patience { continue }
     member.is_written_off = true
     if edit @phase is :calling(roll_call) { roll_call.write_off(member.worker) }
@@ -103,8 +107,8 @@ pub fn Rounds.tick(edit self, now: Duration, edit outbox: Outbox) {
 }
 
 fn Rounds.is_unbalanced(self, now: Duration) -> Bool {
-  @roster.any((_, member) => member.load is :backed_up(until) and now + @pace.answer_time < until)
-    and @roster.any((_, member) => member.load is :idle)
+  @roster.any(member => member.load is :backed_up(until) and now + @pace.answer_time < until)
+    and @roster.any(member => member.load is :idle)
 }
 
 // A roll call that's under way is never started again, since its census will cover the change.
@@ -112,7 +116,7 @@ pub fn Rounds.ask_for_round(edit self, now: Duration, edit outbox: Outbox) {
   @is_round_due = true
   if @phase is :working and now >= @pace.next_call_at {
     @round += 1
-    workers = @roster.map((_, member) => member.worker)
+    workers = @roster.map(member => member.worker)
     @phase = :calling(RollCall.new(workers, worker => @standing(worker) is :member))
   }
 
@@ -127,7 +131,7 @@ pub fn Rounds.note_heartbeat(
   heartbeat: Heartbeat,
   edit outbox: Outbox,
 ) {
-  @roster[worker.machine].load = heartbeat.load
+  @member(worker).load = heartbeat.load
   inventory = heartbeat.inventory else return
   if @round_of(worker) == @round and edit @phase is :calling(roll_call) {
     if roll_call.awaited_since(worker) is some(called_at) { @pace.note_answer(now - called_at) }
@@ -151,7 +155,7 @@ fn Rounds.continue_roll_call(
   }
 
   for worker in roll_call.call_next(now) {
-    @roster[worker.machine].round = @round
+    @member(worker).round = @round
     @send(worker, :roll_call, edit outbox)
   }
 }
@@ -161,15 +165,15 @@ pub fn Rounds.is_census_due(self) -> Bool { @phase is :answered(_) }
 // Begins the round's work. A member that was left out makes another round due.
 pub fn Rounds.take_census(edit self, now: Duration, take progress: Progress, edit outbox: Outbox) {
   :answered(members) = replace(edit @phase, :working) else panic("the roll call is over")
-  for _, edit member in @roster {
+  for edit member in @roster {
     member.load = :busy
     member.is_counted = false
   }
 
-  for inventory in members { @roster[inventory.worker.machine].is_counted = true }
+  for inventory in members { @member(inventory.worker).is_counted = true }
   census = Frozen.of(Census { taken_at: now, members, progress: Frozen.of(progress) })
   @census = census
-  @is_round_due = @roster.any((_, member) => not member.is_written_off and not member.is_counted)
+  @is_round_due = @roster.any(member => not member.is_written_off and not member.is_counted)
   @pace.note_census(now)
   outbox.events.push(:round_began(@round, census))
   for member in census.members { @send(member.worker, :census(census), edit outbox) }
