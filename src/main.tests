@@ -1,15 +1,22 @@
 // These tests run the real main on a simulated machine.
 import random
 import server/scenarios { CommandResult, run_command }
+import ./drafts { Correction, Draft, Input, Row, Step, multiply, row, scale, subtract, total }
 import ./drill_model { Request }
 import ./model
 import ./printed { seconds_after, time_after }
-import ./samples { chairs, make_faults, two_regions, with_pin }
+import ./samples {
+  chairs, furniture, make_faults, one_figure, regional_sales, store_sales, too_many_chairs,
+  two_regions,
+}
 import ./times { format_time }
 
-fn with_plan(source: Str, scene: fn()) {
+// Runs the scene on a machine that has this text in the file "plan".
+fn with_source(source: Str, scene: fn()) {
   scenarios.run(main, autostart: false, files: [("plan", source)], scene)
 }
+
+fn with_plan(draft: Draft, scene: fn()) { with_source(draft.source(), scene) }
 
 test "the report has each forecast, what each copy spared and what was recomputed" with scenarios {
   expected = """
@@ -41,7 +48,7 @@ test "the report has each forecast, what each copy spared and what was recompute
 
     """
 
-  with_plan(chairs, () => {
+  with_source(chairs, () => {
     expect run_command("plan --crash 2@105") == CommandResult { stdout: expected }
   })
 }
@@ -64,7 +71,7 @@ test "the totals add up every copy and every recomputed piece" with scenarios {
     total                             0:00:20
     """
 
-  with_plan(chairs, () => {
+  with_source(chairs, () => {
     crashes = "--crash 1@105+1 --crash 2@105+1 --crash 1@500+1 --crash 2@500+1"
     expect run_command("plan --budget 9 {crashes}").stdout.contains(expected)
   })
@@ -81,13 +88,13 @@ test "the timeline shows a crash being noticed and traced back to a copy" with s
     0:02:15  worker 1 starts parts[south] r1
     """
 
-  with_plan(chairs, () => {
+  with_source(chairs, () => {
     expect run_command("plan --crash 2@105 --timeline").stdout.contains(recovery)
   })
 }
 
 test "the options override the plan" with scenarios {
-  with_plan(chairs, () => {
+  with_source(chairs, () => {
     output = run_command("plan --workers 1 --budget 0").stdout
     expect output.contains("revision 1, ready at 0:04:30")
     expect output.contains("Copies, with a budget of 0 rows: none")
@@ -95,7 +102,7 @@ test "the options override the plan" with scenarios {
 }
 
 test "losing every worker is a failure, but finished forecasts are still printed" with scenarios {
-  with_plan(chairs, () => {
+  with_source(chairs, () => {
     result = run_command("plan --crash 1@500+10 --crash 1@900 --cut 2@900")
     expect result.exit_code == 1
     expect result.stderr == "forecast: every worker was lost before the forecast was finished\n"
@@ -105,7 +112,7 @@ test "losing every worker is a failure, but finished forecasts are still printed
 }
 
 test "a figure that's too large is a failure" with scenarios {
-  with_plan(chairs.replace(`"chair", 5`, `"chair", 9000000000000000000`), () => {
+  with_plan(too_many_chairs(), () => {
     expect run_command("plan") == CommandResult {
       exit_code: 1,
       stderr: "forecast: a figure in parts[south] r1 is too large\n",
@@ -120,7 +127,7 @@ fn refusal(arguments: Str) -> Text {
 }
 
 test "a mistake in the options or the plan exits with 2" with scenarios {
-  with_plan(chairs, () => {
+  with_source(chairs, () => {
     expect refusal("missing") == "forecast: \"missing\": no such file or folder\n"
     expect refusal("plan --cut 3@5") == "forecast: 3@5: the workers are numbered from 1 to 2\n"
     expect refusal("plan --crash 0@5+1")
@@ -133,7 +140,9 @@ test "a mistake in the options or the plan exits with 2" with scenarios {
 }
 
 test "a mistake in the plan names the file" with scenarios {
-  with_plan(chairs.replace(`"by": ["part"]`, `"by": ["color"]`), () => {
+  var draft = Draft.read(chairs)
+  draft.step("order").by = ["color"]
+  with_plan(draft, () => {
     expect refusal("plan") == "forecast: plan: step order: there's no column color\n"
   })
 }
@@ -433,7 +442,7 @@ fn comparison(asked: CommandResult, bare: CommandResult) -> Text {
 test "what's said of a run with no copies is what --budget 0 prints" with scenarios {
   set_time_limit(120s)
   var lines = List<Text>()
-  with_plan("", () => {
+  with_source("", () => {
     for seed in 0..150 {
       case = model.make_case(seed)
       scenarios.write_file("plan", case.source)
@@ -453,7 +462,7 @@ test "what's said of a run with no copies is what --budget 0 prints" with scenar
     }
 
     // Copies cost time in under 1% of such runs, so here's one in which they do.
-    scenarios.write_file("plan", two_regions(workers: 2, budget_rows: 3))
+    scenarios.write_file("plan", two_regions(workers: 2, budget_rows: 3).source())
     costly = run_command("plan --cut 1@150+40 --delay 0")
     last_line = comparison(costly, run_command("plan --cut 1@150+40 --delay 0 --budget 0"))
     expect costly.stdout.ends_with(" in all.\n{last_line}\n")
@@ -599,7 +608,7 @@ test "a drill that's refused names the option" with scenarios {
 }
 
 test "a figure that's too large fails a drill too" with scenarios {
-  with_plan(chairs.replace(`"chair", 5`, `"chair", 9000000000000000000`), () => {
+  with_plan(too_many_chairs(), () => {
     expect run_command("plan --drill 100") == CommandResult {
       exit_code: 1,
       stderr: "forecast: a figure in parts[south] r1 is too large\n",
@@ -633,7 +642,7 @@ fn make_request(seed: Int, source: Str) -> Request {
 test "a drill prints what's worked out from running its trials one by one" with scenarios {
   set_time_limit(120s)
   var results = List<CommandResult>()
-  with_plan("", () => {
+  with_source("", () => {
     for seed in 0..80 {
       source = if seed % 4 == 0 {
         model.make_tangled_plan(seed)
@@ -684,8 +693,9 @@ test "a pinned piece gets a copy even if it's quicker to rebuild" with scenarios
 
     """
 
-  instant = two_regions(workers: 1, budget_rows: 3).replace(`"seconds": 100`, `"seconds": 0`)
-  with_plan(with_pin(instant, "regional"), () => {
+  var instant = two_regions(workers: 1, budget_rows: 3)
+  instant.step("regional").seconds = 0
+  with_plan(instant.with_pin("regional"), () => {
     expect run_command("plan --crash 1@100+10 --delay 0") == CommandResult { stdout: expected }
   })
 }
@@ -714,8 +724,8 @@ test "a pin that's false is the same as none" with scenarios {
 
     """
 
-  source = two_regions(workers: 1, budget_rows: 2)
-  with_plan(each(source, with_pin(source, "regional", "false")), () => {
+  draft = two_regions(workers: 1, budget_rows: 2)
+  with_plan(each(draft, draft.with_pin("regional", false)), () => {
     expect run_command("plan --crash 1@505+10 --delay 0") == CommandResult { stdout: expected }
   })
 }
@@ -742,23 +752,29 @@ test "a pin does nothing on the last step, or on one that the forecast doesn't d
 
     """
 
-  unused =
-    `"steps": [{ "name": "unused", "seconds": 40, "op": "scale", "of": "sales", "pin": true },`
-  source = two_regions(workers: 1, budget_rows: 3).replace(`"steps": [`, unused)
-  with_plan(with_pin(source, "order"), () => {
+  var draft = two_regions(workers: 1, budget_rows: 3)
+  draft.steps.insert(0, scale("unused", 40, of: "sales"))
+  with_plan(draft.with_pin("unused").with_pin("order"), () => {
     expect run_command("plan --delay 0") == CommandResult { stdout: expected }
   })
 }
 
+// Returns the text of the chairs plan, with a `pin` that no Draft could have.
+fn chairs_with_pin(name: Str, value: Str) -> Text {
+  named = "\"name\": \"{name}\""
+  if not chairs.contains(named) { panic("no table has this name") }
+  chairs.replace(named, "{named}, \"pin\": {value}")
+}
+
 test "a pin that isn't true or false is a mistake" with scenarios {
   value = each(`"yes"`, `"true"`, "1", "0", "null")
-  with_plan(with_pin(chairs, each("regional", "order"), value), () => {
+  with_source(chairs_with_pin(each("regional", "order"), value), () => {
     expect refusal("plan").contains(".pin")
   })
 }
 
 test "an input can't have a pin" with scenarios {
-  with_plan(with_pin(chairs, "sales", each("true", "false")), () => {
+  with_source(chairs_with_pin("sales", each("true", "false")), () => {
     expect refusal("plan")
       == "forecast: plan: \"inputs[0]\": line 5: the name at column 24 isn't allowed here\n"
   })
@@ -788,38 +804,25 @@ test "pinned copies don't give way to a piece that would spare more" with scenar
 
     """
 
-  with_plan(with_pin(two_regions(workers: 1, budget_rows: 2), "regional"), () => {
+  with_plan(two_regions(workers: 1, budget_rows: 2).with_pin("regional"), () => {
     expect run_command("plan --crash 1@505+10 --delay 0") == CommandResult { stdout: expected }
   })
 }
 
 // Returns a plan for one worker, with the sales of two regions and a stock of four chairs.
-fn with_stock(budget_rows: Int, steps: [Text], revisions: Str = "") -> Text {
-  """
-    \{ "workers": 1, "budget_rows": {budget_rows},
-      "inputs": [
-        \{ "name": "sales", "columns": ["region", "product"], "split_by": ["region"],
-          "rows": [["north", "chair", 7], ["south", "chair", 5]] },
-        \{ "name": "stock", "columns": ["product"], "rows": [["chair", 4]] }],
-      "steps": [{steps.join(", ")}],
-      "revisions": [{revisions}] }
-    """
+fn with_stock(budget_rows: Int, steps: List<Step>) -> Draft {
+  stock = Input { name: "stock", columns: ["product"], rows: [row("chair", 4)] }
+  Draft { budget_rows, inputs: [regional_sales(), stock], steps }
 }
 
-fn step(name: Str, seconds: Int, fields: Str) -> Text {
-  "\{ \"name\": \"{name}\", \"seconds\": {seconds}, {fields} }"
+fn national_of(source: Str) -> Step { total("national", 300, of: source, by: ["product"]) }
+
+fn pinned_count(seconds: Int) -> Step {
+  Step { ..scale("counted", seconds, of: "stock"), pin: true }
 }
 
-fn national_of(source: Str) -> Text {
-  step("national", 300, `"op": "total", "by": ["product"], "of": ` + "\"{source}\"")
-}
-
-fn pinned_count(seconds: Int) -> Text {
-  step("counted", seconds, `"op": "scale", "of": "stock", "pin": true`)
-}
-
-fn order_less_stock(seconds: Int) -> Text {
-  step("order", seconds, `"op": "subtract", "left": "national", "right": "counted"`)
+fn order_less_stock(seconds: Int) -> Step {
+  subtract("order", seconds, left: "national", right: "counted")
 }
 
 test "an unpinned copy gives way to a pinned one, even if recovery gets longer" with scenarios {
@@ -846,16 +849,10 @@ test "an unpinned copy gives way to a pinned one, even if recovery gets longer" 
 
     """
 
-  with_plan(
-    with_stock(budget_rows: 1, steps: [
-      national_of("sales"),
-      pinned_count(20),
-      order_less_stock(50),
-    ]),
-    () => {
-      expect run_command("plan --crash 1@340+10 --delay 0") == CommandResult { stdout: expected }
-    },
-  )
+  steps: List<Step> = [national_of("sales"), pinned_count(20), order_less_stock(50)]
+  with_plan(with_stock(budget_rows: 1, steps: steps), () => {
+    expect run_command("plan --crash 1@340+10 --delay 0") == CommandResult { stdout: expected }
+  })
 }
 
 test "only the least valuable copy gives way to a pinned one" with scenarios {
@@ -883,8 +880,8 @@ test "only the least valuable copy gives way to a pinned one" with scenarios {
 
     """
 
-  regional = step("regional", 100, `"op": "scale", "of": "sales", "times": 2`)
-  steps: List<Text> = [regional, national_of("regional"), pinned_count(20), order_less_stock(50)]
+  regional = scale("regional", 100, of: "sales", times: 2)
+  steps: List<Step> = [regional, national_of("regional"), pinned_count(20), order_less_stock(50)]
   with_plan(with_stock(budget_rows: 3, steps: steps), () => {
     expect run_command("plan --crash 1@540+10 --delay 0") == CommandResult { stdout: expected }
   })
@@ -917,12 +914,11 @@ test "a pinned copy stays through corrections that don't touch it" with scenario
 
     """
 
-  steps: List<Text> = [pinned_count(100), national_of("sales"), order_less_stock(10)]
-  revisions = `
-    { "at_seconds": 1000, "changes": { "sales": [["south", "chair", 6]] } },
-    { "at_seconds": 2000, "changes": { "sales": [["south", "chair", 9]] } }
-    `
-  with_plan(with_stock(budget_rows: 1, steps: steps, revisions: revisions), () => {
+  steps: List<Step> = [pinned_count(100), national_of("sales"), order_less_stock(10)]
+  var draft = with_stock(budget_rows: 1, steps: steps)
+  draft.correct(1000, "sales", row("south chair", 6))
+  draft.correct(2000, "sales", row("south chair", 9))
+  with_plan(draft, () => {
     expect run_command("plan --crash 1@1900+10 --delay 0") == CommandResult { stdout: expected }
   })
 }
@@ -934,7 +930,7 @@ test "a pinned piece that the budget has no room for is declined" with scenarios
     total                  1  kept         0:00:00
     """
 
-  with_plan(with_pin(two_regions(workers: 1, budget_rows: 1), "regional"), () => {
+  with_plan(two_regions(workers: 1, budget_rows: 1).with_pin("regional"), () => {
     output = run_command("plan --timeline --delay 0").stdout
     expect output.contains("0:03:20  the vault declines regional[south] r1\n")
     expect output.contains(expected)
@@ -951,15 +947,13 @@ test "a pinned copy that's outdated is evicted, and leaves room for its successo
     total                  2  kept            0:00:00
     """
 
-  source = two_regions(workers: 1, budget_rows: 2, corrected_at: [1000])
-  with_plan(with_pin(source, "regional"), () => {
+  draft = two_regions(workers: 1, budget_rows: 2, corrected_at: [1000])
+  with_plan(draft.with_pin("regional"), () => {
     output = run_command("plan --timeline --delay 0").stdout
     expect output.contains("0:16:40  the vault evicts regional[south] r1\n")
     expect output.contains(expected)
   })
 }
-
-const furniture: Str = embed "../examples/furniture.json"
 
 // Returns the report's table of recomputed pieces.
 fn recomputed(arguments: Str) -> Text {
@@ -969,47 +963,40 @@ fn recomputed(arguments: Str) -> Text {
 }
 
 test "a pin saves the south and the west through ten corrections to the north" with scenarios {
-  corrections = List.filled_by(9, at => {
-    changes = "\{ \"sales\": [[\"north\", \"york\", \"desk\", \"w2\", {61 + at}]] }"
-    ", \{ \"at_seconds\": {1200 * (at + 2)}, \"changes\": {changes} }"
-  })
+  var draft = Draft.read(furniture)
+  for at in 0..9 {
+    draft.correct(1200 * (at + 2), "sales", row("north york desk w2", 61 + at))
+  }
 
-  source = furniture.replace("60]] } }", "60]] } }{corrections.join("")}")
   command = "plan --budget 24 --crash 1@11900+10 --crash 2@11900+10 --crash 3@11900+10"
-  with_plan(source, () => {
+  with_plan(draft, () => {
     unpinned = recomputed(command)
     expect unpinned.count("next_week") == 2 and unpinned.ends_with(" 0:22:40")
 
-    scenarios.write_file("plan", with_pin(source, "next_week"))
+    scenarios.write_file("plan", draft.with_pin("next_week").source())
     pinned = recomputed(command)
     expect pinned.count("next_week") == 0 and pinned.ends_with(" 0:02:40")
   })
 }
 
 test "the pin in README.md spares what it says" with scenarios {
-  (pin, cost) = each(("false", " 0:12:40"), ("true", " 0:02:40"))
-  with_plan(with_pin(furniture, "next_week", pin), () => {
+  (pin, cost) = each((false, " 0:12:40"), (true, " 0:02:40"))
+  with_plan(Draft.read(furniture).with_pin("next_week", pin), () => {
     crashes = "--crash 1@1000+10 --crash 2@1000+10 --crash 3@1000+10"
     expect recomputed("plan --budget 9 {crashes}").ends_with(cost)
   })
 }
 
-// Returns a plan whose sales are one piece of three rows.
-fn three_products(workers: Int, budget_rows: Int, ms_per_row: Int, steps: [Text]) -> Text {
-  """
-    \{ "workers": {workers}, "budget_rows": {budget_rows}, "transfer_ms_per_row": {ms_per_row},
-      "inputs": [
-        \{ "name": "sales", "columns": ["product"],
-          "rows": [["chair", 7], ["desk", 2], ["shelf", 3]] }],
-      "steps": [{steps.join(", ")}] }
-    """
-}
-
-fn pinned_and_totaled() -> List<Text> {
-  [
-    step("next", 100, `"op": "scale", "of": "sales", "times": 2, "pin": true`),
-    step("all", 600, `"op": "total", "of": "next", "by": []`),
-  ]
+// Returns a plan whose sales are one piece of three rows, which is doubled and then totaled.
+fn three_products(workers: Int, budget_rows: Int, ms_per_row: Int) -> Draft {
+  rows: List<Row> = [row("chair", 7), row("desk", 2), row("shelf", 3)]
+  Draft {
+    workers,
+    budget_rows,
+    transfer_ms_per_row: ms_per_row,
+    inputs: [Input { name: "sales", columns: ["product"], rows }],
+    steps: [scale("next", 100, of: "sales", times: 2), total("all", 600, of: "next")],
+  }
 }
 
 test "a copy that's on its way when its worker crashes is lost, and spares nothing" with scenarios {
@@ -1035,12 +1022,10 @@ test "a copy that's on its way when its worker crashes is lost, and spares nothi
 
     """
 
-  with_plan(
-    three_products(workers: 1, budget_rows: 3, ms_per_row: 1000, steps: pinned_and_totaled()),
-    () => {
-      expect run_command("plan --crash 1@104+10 --delay 0") == CommandResult { stdout: expected }
-    },
-  )
+  draft = three_products(workers: 1, budget_rows: 3, ms_per_row: 1000)
+  with_plan(draft.with_pin("next"), () => {
+    expect run_command("plan --crash 1@104+10 --delay 0") == CommandResult { stdout: expected }
+  })
 }
 
 test "a worker that has crashed for good doesn't rejoin" with scenarios {
@@ -1066,12 +1051,10 @@ test "a worker that has crashed for good doesn't rejoin" with scenarios {
 
     """
 
-  with_plan(
-    three_products(workers: 2, budget_rows: 3, ms_per_row: 21_000, steps: pinned_and_totaled()),
-    () => {
-      expect run_command("plan --crash 1@164 --delay 0") == CommandResult { stdout: expected }
-    },
-  )
+  draft = three_products(workers: 2, budget_rows: 3, ms_per_row: 21_000)
+  with_plan(draft.with_pin("next"), () => {
+    expect run_command("plan --crash 1@164 --delay 0") == CommandResult { stdout: expected }
+  })
 }
 
 test "a result that's on its way when its worker crashes is recomputed" with scenarios {
@@ -1094,31 +1077,28 @@ test "a result that's on its way when its worker crashes is recomputed" with sce
 
     """
 
-  next = step("next", 100, `"op": "scale", "of": "sales", "times": 2`)
-  with_plan(three_products(workers: 1, budget_rows: 0, ms_per_row: 1000, steps: [next]), () => {
+  var draft = three_products(workers: 1, budget_rows: 0, ms_per_row: 1000)
+  draft.steps.truncate(1)
+  with_plan(draft, () => {
     expect run_command("plan --crash 1@104+10 --delay 0") == CommandResult { stdout: expected }
   })
 }
 
-const trend = `{ "name": "trend", "seconds": 600, "op": "scale", "of": "market" }`
-
-const demand =
-  `{ "name": "demand", "seconds": 10, "op": "multiply", "left": "sales", "right": "trend" }`
-
 // Returns a plan in which `demand` and `usable` are independent, and may be listed either way.
-fn two_branches(is_demand_first: Bool) -> Text {
-  usable = step("usable", 600, `"op": "scale", "of": "stock"`)
-  branches = if is_demand_first { "{demand}, {usable}" } else { "{usable}, {demand}" }
-  order = step("order", 10, `"op": "subtract", "left": "demand", "right": "usable"`)
-  """
-    \{ "workers": 2, "budget_rows": 0,
-      "inputs": [
-        \{ "name": "sales", "columns": ["store"], "split_by": ["store"],
-          "rows": [["s0", 1], ["s1", 1]] },
-        \{ "name": "market", "columns": [], "rows": [[2]] },
-        \{ "name": "stock", "columns": ["store"], "rows": [["s0", 1]] }],
-      "steps": [{trend}, {branches}, {order}] }
-    """
+fn two_branches(is_demand_first: Bool) -> Draft {
+  stock = Input { name: "stock", columns: ["store"], rows: [row("s0", 1)] }
+  var steps: List<Step> = [
+    scale("trend", 600, of: "market"),
+    multiply("demand", 10, left: "sales", right: "trend"),
+    scale("usable", 600, of: "stock"),
+    subtract("order", 10, left: "demand", right: "usable"),
+  ]
+  if not is_demand_first { steps.swap(1, 2) }
+  Draft {
+    workers: 2,
+    inputs: [store_sales(2, split_by: ["store"]), one_figure("market", 2), stock],
+    steps,
+  }
 }
 
 test "a piece goes to the idle worker, whichever way the steps are listed" with scenarios {
@@ -1143,7 +1123,7 @@ test "a piece goes to the idle worker, whichever way the steps are listed" with 
 }
 
 test "the order in which messages arrive doesn't cost a recovery five minutes" with scenarios {
-  with_plan(furniture, () => {
+  with_source(furniture, () => {
     for seed in 1..=20 {
       output = run_command("plan --crash 2@240+60 --seed {seed}").stdout
       expect 900 <= seconds_after("ready at", output) <= 902
@@ -1152,17 +1132,17 @@ test "the order in which messages arrive doesn't cost a recovery five minutes" w
 }
 
 // Returns a plan in which 50 rows of sales travel to worker 1 while it computes the trend.
-fn slow_sales(workers: Int, ms_per_row: Int, revisions: Str = "") -> Text {
-  rows = List.filled_by(50, at => "[\"s{at}\", 1]")
-  total = step("all", 10, `"op": "total", "of": "demand", "by": []`)
-  """
-    \{ "workers": {workers}, "budget_rows": 0, "transfer_ms_per_row": {ms_per_row},
-      "inputs": [
-        \{ "name": "sales", "columns": ["store"], "rows": [{rows.join(", ")}] },
-        \{ "name": "market", "columns": [], "rows": [[2]] }],
-      "steps": [{trend}, {demand}, {total}],
-      "revisions": [{revisions}] }
-    """
+fn slow_sales(workers: Int, ms_per_row: Int) -> Draft {
+  Draft {
+    workers,
+    transfer_ms_per_row: ms_per_row,
+    inputs: [store_sales(50), one_figure("market", 2)],
+    steps: [
+      scale("trend", 600, of: "market"),
+      multiply("demand", 10, left: "sales", right: "trend"),
+      total("all", 10, of: "demand"),
+    ],
+  }
 }
 
 test "a transfer to a busy worker carries on through two other workers' crashes" with scenarios {
@@ -1205,8 +1185,9 @@ test "it carries on through a crash and a revision" with scenarios {
 
     """
 
-  revision = `{ "at_seconds": 495, "changes": { "sales": [["s0", 1]] } }`
-  with_plan(slow_sales(workers: 2, ms_per_row: 10_000, revisions: revision), () => {
+  var draft = slow_sales(workers: 2, ms_per_row: 10_000)
+  draft.correct(495, "sales", row("s0", 1))
+  with_plan(draft, () => {
     expect run_command("plan --crash 2@490 --delay 0") == CommandResult { stdout: expected }
   })
 }
@@ -1242,20 +1223,23 @@ test "random losses hardly delay a transfer to a busy worker" with scenarios {
 // Worker 1 is free from 0:05:10 on, and would win a tie for the piece that worker 2 is preparing.
 test "a new round doesn't move a piece away from the transfer that it's waiting for"
     with scenarios {
-  revision = "\{ \"at_seconds\": {each(100, 400, 495)}, \"changes\": \{} }"
-  next = step("next", 10, `"op": "scale", "of": "sales"`)
-  sold = step("sold", 10, `"op": "total", "of": "next", "by": []`)
-  source = slow_sales(workers: 2, ms_per_row: 10_000, revisions: revision)
-    .replace(trend, "{trend.replace("600", "300")}, {next}, {sold}")
-    .replace(`"left": "sales"`, `"left": "sold"`)
-  with_plan(source, () => {
+  var draft = slow_sales(workers: 2, ms_per_row: 10_000)
+  draft.steps = [
+    scale("trend", 300, of: "market"),
+    scale("next", 10, of: "sales"),
+    total("sold", 10, of: "next"),
+    multiply("demand", 10, left: "sold", right: "trend"),
+    total("all", 10, of: "demand"),
+  ]
+  draft.revisions.push(Correction { at_seconds: each(100, 400, 495) })
+  with_plan(draft, () => {
     expect time_after("ready at", run_command("plan --delay 0").stdout) == "0:09:20"
   })
 }
 
 test "a sound worker gets on with the forecast while two others crash in turn" with scenarios {
   crashes = List.filled_by(270, at => "--crash 2@{10 + 40 * at}+25 --crash 3@{30 + 40 * at}+25")
-  with_plan(furniture, () => {
+  with_source(furniture, () => {
     expect seconds_after("ready at", run_command("plan {crashes.join(" ")}").stdout) <= 45 * 60
   })
 }

@@ -1,5 +1,6 @@
 // Plans and faults that the tests of several modules use.
 import random
+import ./drafts { Draft, Input, Row, row, scale, total }
 import ./journal { Entry }
 import ./lineage { Lineage }
 import ./network { Conditions, Outage }
@@ -11,6 +12,15 @@ import ./tables { Rows }
 
 // Three stores in two regions, with a correction to the south's sales after 1,000 seconds.
 pub const chairs: Str = embed "../examples/chairs.json"
+
+pub const furniture: Str = embed "../examples/furniture.json"
+
+// The parts for the south's chairs are too many to count.
+pub fn too_many_chairs() -> Draft {
+  var draft = Draft.read(chairs)
+  draft.inputs[0].rows[2] = row("south bath chair", 9_000_000_000_000_000_000)
+  draft
+}
 
 pub fn chairs_project() -> Project { splitting.split(plan.parse(chairs)) }
 
@@ -45,32 +55,38 @@ pub fn census_of(members: List<Inventory>, copies: [Size] = []) -> Census {
   Census { taken_at: 0s, members, progress }
 }
 
-// Returns a plan that takes 100 seconds for each region, 300 for their total and 10 for the order.
-// The south sells one more chair at each of the given seconds.
-pub fn two_regions(workers: Int, budget_rows: Int, corrected_at: [Int] = []) -> Text {
-  revisions = List.filled_by(corrected_at.size, number => {
-    changes = "\{ \"sales\": [[\"south\", \"chair\", {6 + number}]] }"
-    "\{ \"at_seconds\": {corrected_at[number]}, \"changes\": {changes} }"
-  })
-
-  """
-    \{ "workers": {workers}, "budget_rows": {budget_rows},
-      "inputs": [
-        \{ "name": "sales", "columns": ["region", "product"], "split_by": ["region"],
-          "rows": [["north", "chair", 7], ["south", "chair", 5]] }],
-      "steps": [
-        \{ "name": "regional", "seconds": 100, "op": "scale", "of": "sales", "times": 2 },
-        \{ "name": "national", "seconds": 300, "op": "total", "of": "regional", "by": ["product"] },
-        \{ "name": "order", "seconds": 10, "op": "scale", "of": "national" }],
-      "revisions": [{revisions.join(", ")}] }
-    """
+pub fn regional_sales() -> Input {
+  rows: List<Row> = [row("north chair", 7), row("south chair", 5)]
+  Input { name: "sales", columns: ["region", "product"], split_by: ["region"], rows }
 }
 
-// Returns the plan with a `pin` for the step or input that has this name.
-pub fn with_pin(source: Str, name: Str, value: Str = "true") -> Text {
-  named = "\"name\": \"{name}\""
-  if not source.contains(named) { panic("no table has this name") }
-  source.replace(named, "{named}, \"pin\": {value}")
+// Each store sells 1.
+pub fn store_sales(store_count: Int, split_by: List<Text> = []) -> Input {
+  rows = List.filled_by(store_count, at => row("s{at}", 1))
+  Input { name: "sales", columns: ["store"], split_by, rows }
+}
+
+// An input that has no columns.
+pub fn one_figure(name: Str, quantity: Int) -> Input {
+  Input { name, columns: [], rows: [row("", quantity)] }
+}
+
+// Returns a plan that takes 100 seconds for each region, 300 for their total and 10 for the order.
+// The south sells one more chair at each of the given seconds.
+pub fn two_regions(workers: Int, budget_rows: Int, corrected_at: [Int] = []) -> Draft {
+  var draft = Draft {
+    workers,
+    budget_rows,
+    inputs: [regional_sales()],
+    steps: [
+      scale("regional", 100, of: "sales", times: 2),
+      total("national", 300, of: "regional", by: ["product"]),
+      scale("order", 10, of: "national"),
+    ],
+  }
+
+  for number, at in corrected_at { draft.correct(at, "sales", row("south chair", 6 + number)) }
+  draft
 }
 
 // Pins about a third of the steps.

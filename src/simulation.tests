@@ -1,5 +1,6 @@
 import random
 import ./copies_model { Scene }
+import ./drafts { Draft, scale, subtract, total }
 import ./lineage { PieceId }
 import ./model
 import ./plan { Revision }
@@ -90,7 +91,7 @@ test "the run waits for a machine that comes back, even if it's to be lost for g
 }
 
 test "a result that's on its way when the last worker crashes is lost with it" {
-  slow = chairs.replace(`"workers": 2,`, `"workers": 1, "transfer_ms_per_row": 1000,`)
+  slow = Draft { ..Draft.read(chairs), workers: 1, transfer_ms_per_row: 1000 }.source()
   in_transit = u32(run_chairs(Faults {}, source: slow).ended_at.seconds() - 1)
   outcome = run_chairs(Faults { crashes: [Outage { machine: 1, start: in_transit }] }, source: slow)
   expect outcome.forecasts == [order_for(12), none]
@@ -132,7 +133,7 @@ test "a worker that's cut off for good doesn't lose the same transfer for the re
 }
 
 test "a figure that's too large names its piece" {
-  source = chairs.replace(`"chair", 5`, `"chair", 9000000000000000000`)
+  source = samples.too_many_chairs().source()
   expect run_chairs(Faults {}, source: source) fails TooLarge { piece: "parts[south] r1" }
 }
 
@@ -678,19 +679,16 @@ test "whatever the trouble, the sound worker builds the pieces that no other cou
 
 test "whatever the trouble, it gets through many short pieces between roll calls" {
   set_time_limit(120s)
-  stores = List.filled_by(300, at => "[\"s{at}\", 1]")
-  sample = plan.parse("""
-    \{ "workers": 1, "budget_rows": 0,
-      "inputs": [
-        \{ "name": "stock", "columns": [], "rows": [[1]] },
-        \{ "name": "sales", "columns": ["store"], "split_by": ["store"],
-          "rows": [{stores.join(", ")}] }],
-      "steps": [
-        \{ "name": "next", "seconds": 1, "op": "scale", "of": "sales" },
-        \{ "name": "all", "seconds": 1, "op": "total", "of": "next", "by": [] },
-        \{ "name": "order", "seconds": 1, "op": "subtract", "left": "all", "right": "stock" }] }
-    """)
+  draft = Draft {
+    inputs: [samples.one_figure("stock", 1), samples.store_sales(300, split_by: ["store"])],
+    steps: [
+      scale("next", 1, of: "sales"),
+      total("all", 1, of: "next"),
+      subtract("order", 1, left: "all", right: "stock"),
+    ],
+  }
 
+  sample = plan.parse(draft.source())
   trouble = each(Trouble.all)
   expect List
       .filled_by(20, seed => seed)
