@@ -1,10 +1,9 @@
-// These tests run the real main on a simulated machine.
-import random
+// Runs the real main on a simulated machine. These tests are about its options and exit codes, and
+// those in command/ about what it prints.
 import server/scenarios { CommandResult, run_command }
 import ./drafts { Correction, Draft, Input, Row, Step, multiply, row, scale, subtract, total }
-import ./drill_model { Request }
 import ./model
-import ./printed { seconds_after, time_after }
+import ./printed { options_for, seconds_after, time_after }
 import ./samples {
   chairs, furniture, make_faults, one_figure, regional_sales, store_sales, too_many_chairs,
   two_regions,
@@ -12,11 +11,74 @@ import ./samples {
 import ./times { format_time }
 
 // Runs the scene on a machine that has this text in the file "plan".
-fn with_source(source: Str, scene: fn()) {
+pub fn with_source(source: Str, scene: fn()) {
   scenarios.run(main, autostart: false, files: [("plan", source)], scene)
 }
 
-fn with_plan(draft: Draft, scene: fn()) { with_source(draft.source(), scene) }
+pub fn with_plan(draft: Draft, scene: fn()) { with_source(draft.source(), scene) }
+
+// Runs a command that has to be refused, and returns its message.
+pub fn refusal(arguments: Str) -> Text {
+  result = run_command(arguments)
+  expect result.exit_code == 2 and result.stdout == ""
+  result.stderr
+}
+
+test "the options override the plan" with scenarios {
+  with_source(chairs, () => {
+    output = run_command("plan --workers 1 --budget 0").stdout
+    expect output.contains("revision 1, ready at 0:04:30")
+    expect output.contains("Copies, with a budget of 0 rows: none")
+  })
+}
+
+test "losing every worker is a failure, but finished forecasts are still printed" with scenarios {
+  with_source(chairs, () => {
+    result = run_command("plan --crash 1@500+10 --crash 1@900 --cut 2@900")
+    expect result.exit_code == 1
+    expect result.stderr == "forecast: every worker was lost before the forecast was finished\n"
+    expect result.stdout.contains("leg         48")
+    expect result.stdout.contains("revision 2: unfinished")
+  })
+}
+
+test "a figure that's too large is a failure" with scenarios {
+  with_plan(too_many_chairs(), () => {
+    expect run_command("plan") == CommandResult {
+      exit_code: 1,
+      stderr: "forecast: a figure in parts[south] r1 is too large\n",
+    }
+  })
+}
+
+test "a mistake in the options or the plan exits with 2" with scenarios {
+  with_source(chairs, () => {
+    expect refusal("missing") == "forecast: \"missing\": no such file or folder\n"
+    expect refusal("plan --cut 3@5") == "forecast: 3@5: the workers are numbered from 1 to 2\n"
+    expect refusal("plan --crash 0@5+1")
+      == "forecast: 0@5+1: the workers are numbered from 1 to 2\n"
+    expect refusal("plan --loss 100").contains("--loss")
+    for outage in ["1", "1@", "@5", "1@5+", "1@-5", "1@5+2+3", "1@4294967296"] {
+      expect refusal("plan --crash {outage}").contains("--crash must be WORKER@START")
+    }
+  })
+}
+
+test "a mistake in the plan names the file" with scenarios {
+  var draft = Draft.read(chairs)
+  draft.step("order").by = ["color"]
+  with_plan(draft, () => {
+    expect refusal("plan") == "forecast: plan: step order: there's no column color\n"
+  })
+}
+
+test "a damaged plan is refused or runs, and never panics" (position: u16, new_byte: u8?) {
+  var source = copy chairs.bytes
+  at = Int(position) % source.size
+  if new_byte is some(byte) { source[at] = byte } else { source.truncate(at) }
+  damaged = plan.parse(source) catch _ { return }
+  expect simulation.run(damaged, splitting.split(damaged), Faults {}).is_complete()
+}
 
 test "the report has each forecast, what each copy spared and what was recomputed" with scenarios {
   expected = """
@@ -91,68 +153,6 @@ test "the timeline shows a crash being noticed and traced back to a copy" with s
   with_source(chairs, () => {
     expect run_command("plan --crash 2@105 --timeline").stdout.contains(recovery)
   })
-}
-
-test "the options override the plan" with scenarios {
-  with_source(chairs, () => {
-    output = run_command("plan --workers 1 --budget 0").stdout
-    expect output.contains("revision 1, ready at 0:04:30")
-    expect output.contains("Copies, with a budget of 0 rows: none")
-  })
-}
-
-test "losing every worker is a failure, but finished forecasts are still printed" with scenarios {
-  with_source(chairs, () => {
-    result = run_command("plan --crash 1@500+10 --crash 1@900 --cut 2@900")
-    expect result.exit_code == 1
-    expect result.stderr == "forecast: every worker was lost before the forecast was finished\n"
-    expect result.stdout.contains("leg         48")
-    expect result.stdout.contains("revision 2: unfinished")
-  })
-}
-
-test "a figure that's too large is a failure" with scenarios {
-  with_plan(too_many_chairs(), () => {
-    expect run_command("plan") == CommandResult {
-      exit_code: 1,
-      stderr: "forecast: a figure in parts[south] r1 is too large\n",
-    }
-  })
-}
-
-fn refusal(arguments: Str) -> Text {
-  result = run_command(arguments)
-  expect result.exit_code == 2 and result.stdout == ""
-  result.stderr
-}
-
-test "a mistake in the options or the plan exits with 2" with scenarios {
-  with_source(chairs, () => {
-    expect refusal("missing") == "forecast: \"missing\": no such file or folder\n"
-    expect refusal("plan --cut 3@5") == "forecast: 3@5: the workers are numbered from 1 to 2\n"
-    expect refusal("plan --crash 0@5+1")
-      == "forecast: 0@5+1: the workers are numbered from 1 to 2\n"
-    expect refusal("plan --loss 100").contains("--loss")
-    for outage in ["1", "1@", "@5", "1@5+", "1@-5", "1@5+2+3", "1@4294967296"] {
-      expect refusal("plan --crash {outage}").contains("--crash must be WORKER@START")
-    }
-  })
-}
-
-test "a mistake in the plan names the file" with scenarios {
-  var draft = Draft.read(chairs)
-  draft.step("order").by = ["color"]
-  with_plan(draft, () => {
-    expect refusal("plan") == "forecast: plan: step order: there's no column color\n"
-  })
-}
-
-test "a damaged plan is refused or runs, and never panics" (position: u16, new_byte: u8?) {
-  var source = copy chairs.bytes
-  at = Int(position) % source.size
-  if new_byte is some(byte) { source[at] = byte } else { source.truncate(at) }
-  damaged = plan.parse(source) catch _ { return }
-  expect simulation.run(damaged, splitting.split(damaged), Faults {}).is_complete()
 }
 
 test "after a short cut, copies really spare far less than their credit" with scenarios {
@@ -416,14 +416,6 @@ test "a forecast doesn't wait for a worker to compute what the vault has" with s
   })
 }
 
-fn options_for(faults: Faults) -> Text {
-  network = faults.network
-  var options = "--loss {network.loss_percent} --delay {network.max_delay_ms} --seed {network.seed}"
-  for crash in faults.crashes { options += " --crash {crash}" }
-  for cut in network.cuts { options += " --cut {cut}" }
-  options
-}
-
 fn computing_time(output: Str) -> Duration { 1s * seconds_after("Workers computed for", output) }
 
 // Works out a report's last line from the rest of it, and from that of a run with no copies.
@@ -472,201 +464,6 @@ test "what's said of a run with no copies is what --budget 0 prints" with scenar
   for words in ["really spared 0:00:00", "really spared 0:01", "really cost", "give up"] {
     expect lines.any(line => line.contains(words))
   }
-}
-
-test "a drill chooses the smallest of the budgets that compute least" with scenarios {
-  expected = """
-    Trials: 3. Finished with every budget: 3.
-    budget  gave up  mean computing  mean wait  longest wait
-         0        0         0:13:30    0:13:40       0:16:10
-         1        0         0:11:50    0:12:00       0:14:30
-         2        0         0:10:43    0:10:53       0:12:50
-         3        0         0:10:43    0:10:53       0:12:50
-    Choose --budget 2
-    Repeat its longest wait with --seed 3 --crash 1@450+10
-
-    """
-
-  with_plan(two_regions(workers: 1, budget_rows: 3), () => {
-    expect run_command("plan --drill 150+10 --budgets 3,1,2,3 --delay 0")
-      == CommandResult { stdout: expected }
-  })
-}
-
-test "with a deadline, it chooses the smallest of those that are late least" with scenarios {
-  expected = """
-    Trials: 3. Finished with every budget: 3.
-    budget  gave up  mean computing  mean wait  longest wait  late
-         0        0         0:13:30    0:13:40       0:16:10     1
-         1        0         0:11:50    0:12:00       0:14:30     0
-         2        0         0:10:43    0:10:53       0:12:50     0
-    Choose --budget 1
-    Repeat its longest wait with --seed 3 --crash 1@450+10
-
-    """
-
-  with_plan(two_regions(workers: 1, budget_rows: 3), () => {
-    expect run_command("plan --drill 150+10 --budgets 1,2 --deadline 870 --delay 0")
-      == CommandResult { stdout: expected }
-  })
-}
-
-test "a wait counts from its revision, and the budget is the plan's by default" with scenarios {
-  expected = """
-    Trials: 6. Finished with every budget: 6.
-    budget  gave up  mean computing  mean wait  longest wait
-         0        0         0:17:50    0:08:17       0:11:10
-         3        0         0:16:10    0:07:43       0:09:30
-    Choose --budget 3
-    Repeat its longest wait with --seed 4 --crash 1@1250+10
-
-    """
-
-  with_plan(two_regions(workers: 1, budget_rows: 3, corrected_at: [1000]), () => {
-    expect run_command("plan --drill 625+10 --workers 2 --delay 0")
-      == CommandResult { stdout: expected }
-  })
-}
-
-test "the user's own crash is in every trial, and giving up doesn't look cheap" with scenarios {
-  expected = """
-    Trials: 3. Finished with every budget: 1.
-    budget  gave up  mean computing  mean wait  longest wait
-         0        2         0:11:00    0:11:10       0:11:10
-         1        1         0:09:20    0:09:30       0:12:00
-         2        0         0:09:20    0:09:30       0:12:50
-    Choose --budget 2
-    Repeat its longest wait with --seed 3 --crash 1@450+10
-
-    """
-
-  with_plan(two_regions(workers: 1, budget_rows: 3), () => {
-    expect run_command("plan --drill 150+10 --budgets 1,2 --delay 0 --crash 1@800")
-      == CommandResult { stdout: expected }
-  })
-}
-
-test "if no run finishes, the table is printed and no budget is chosen" with scenarios {
-  expected = """
-    Trials: 2. Finished with every budget: 0.
-    budget  gave up  mean computing  mean wait  longest wait  late
-         0        2               -          -             -     2
-         3        2               -          -             -     2
-
-    """
-
-  with_plan(two_regions(workers: 1, budget_rows: 3), () => {
-    expect run_command("plan --drill 200 --deadline 600 --delay 0") == CommandResult {
-      exit_code: 1,
-      stdout: expected,
-      stderr: "forecast: no run finished, so there's no budget to choose\n",
-    }
-  })
-}
-
-test "the trials have the user's losses, and seeds that count up from the user's" with scenarios {
-  expected = """
-    Trials: 8. Finished with every budget: 8.
-    budget  gave up  mean computing  mean wait  longest wait
-         0        0         0:17:34    0:09:36       0:15:40
-         2        0         0:17:09    0:09:13       0:14:10
-    Choose --budget 2
-    Repeat its longest wait with --seed 13 --crash 1@1400
-
-    """
-
-  with_plan(two_regions(workers: 2, budget_rows: 3, corrected_at: [1000]), () => {
-    expect run_command("plan --drill 350 --budgets 2 --seed 7 --loss 20")
-      == CommandResult { stdout: expected }
-  })
-}
-
-test "a drill that's refused names the option" with scenarios {
-  with_plan(two_regions(workers: 1, budget_rows: 3), () => {
-    nineteen = List.filled_by(19, at => "{at + 1}").join(",")
-    for (options, message) in [
-      ("--drill 0", "--drill must be"),
-      ("--drill 150+", "--drill must be"),
-      ("--drill 150 --deadline -1", "--deadline"),
-      ("--drill 150 --deadline 1.5", "--deadline"),
-      ("--budgets 1", "--budgets needs --drill"),
-      ("--deadline 0", "--deadline needs --drill"),
-      ("--drill 150 --budgets 1 --budget 1", "--budgets can't be used with --budget"),
-      ("--drill 150 --timeline", "--drill can't be used with --timeline"),
-      ("--drill 510+10 --delay 0", "--drill has no trials"),
-      ("--drill 150 --seed 9223372036854775806", "--seed is too large"),
-    ] {
-      expect refusal("plan {options}").contains(message)
-    }
-
-    expect refusal("plan --drill 1+10 --budgets {nineteen}")
-      .contains("--drill would take over 10,000")
-    for budgets in ["", ",", "1,", ",1", "1,,2", "1,-2", "1,x", "1.5", "72057594037927937"] {
-      expect refusal("plan --drill 150 --budgets={budgets}").contains("--budgets must be")
-    }
-  })
-}
-
-test "a figure that's too large fails a drill too" with scenarios {
-  with_plan(too_many_chairs(), () => {
-    expect run_command("plan --drill 100") == CommandResult {
-      exit_code: 1,
-      stderr: "forecast: a figure in parts[south] r1 is too large\n",
-    }
-  })
-}
-
-// Makes up a drill of a plan, with faults of the user's own that make some of the runs give up.
-fn make_request(seed: Int, source: Str) -> Request {
-  var rng = random.stream(seed, 2)
-  workers = 1 + rng.below(3)
-  var faults = make_faults(seed, workers, outage_limit: 3)
-  if rng.chance(0.5) {
-    for machine in 1..=workers {
-      faults.crashes.push(Outage { machine, start: u32(100 + rng.below(900)) })
-    }
-  }
-
-  Request {
-    arrivals: plan.parse(source).revisions.map(revision => revision.at.seconds()),
-    workers,
-    faults: options_for(faults),
-    seed,
-    interval: 40 + rng.below(160),
-    down: if rng.chance(0.7) { rng.below(60) } else { none },
-    budgets: List.filled_by(1 + rng.below(3), _ => rng.below(12)),
-    deadline: if rng.chance(0.5) { rng.below(400) } else { none },
-  }
-}
-
-test "a drill prints what's worked out from running its trials one by one" with scenarios {
-  set_time_limit(120s)
-  var results = List<CommandResult>()
-  with_source("", () => {
-    for seed in 0..80 {
-      source = if seed % 4 == 0 {
-        model.make_tangled_plan(seed)
-      } else {
-        model.make_case(seed).source
-      }
-
-      scenarios.write_file("plan", source)
-      request = make_request(seed, source)
-      result = run_command(request.command())
-      expect (result.exit_code, result.stdout) == request.by_hand()
-      results.push(result)
-    }
-  })
-
-  expect Set.of(results.map(result => result.exit_code)).size == 3
-  choices = results.filter(result => result.exit_code == 0).map(result => copy result.stdout)
-  expect choices.count(output => not output.contains("Choose --budget 0")) >= 10
-  expect choices.count(output => leaves_out_a_trial(output)) >= 5
-}
-
-fn leaves_out_a_trial(output: Str) -> Bool {
-  words = output.lines()[0].words().list()
-  words[1] != words[words.size - 1]
 }
 
 test "a pinned piece gets a copy even if it's quicker to rebuild" with scenarios {
@@ -1166,7 +963,7 @@ test "a transfer to a busy worker carries on through two other workers' crashes"
   })
 }
 
-test "it carries on through a crash and a revision" with scenarios {
+test "a transfer to a busy worker carries on through a crash and a revision" with scenarios {
   expected = """
     Forecast all, revision 1, ready at 0:10:40
     quantity

@@ -1,4 +1,13 @@
-// Reads times back from the command's output.
+// Writes the command's options, and reads times back from its output.
+import ./simulation { Faults }
+
+pub fn options_for(faults: Faults) -> Text {
+  network = faults.network
+  var options = "--loss {network.loss_percent} --delay {network.max_delay_ms} --seed {network.seed}"
+  for crash in faults.crashes { options += " --crash {crash}" }
+  for cut in network.cuts { options += " --cut {cut}" }
+  options
+}
 
 // Returns the time that's printed after these words, if they're there.
 pub fn time_after(words: Str, output: Str) -> Text? {
