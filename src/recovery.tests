@@ -26,7 +26,7 @@ test "the cost of a piece leaves out what's available" {
   expect seconds_to_build(lineage, order, inputs_and([south_total])) == 170
 }
 
-test "it's the cost of the piece's trace, in which a shared ancestor is paid for once" {
+test "the cost of a piece is that of its trace, in which a shared ancestor is paid for once" {
   for seed in 0..100 {
     var rng = random.new(seed)
     lineage = splitting.split(plan.parse(model.make_tangled_plan(seed))).lineage

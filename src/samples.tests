@@ -1,5 +1,6 @@
 // Plans and faults that the tests of several modules use.
 import random
+import ./calculator { Calculator }
 import ./drafts { Draft, Input, Row, row, scale, total }
 import ./journal { Entry }
 import ./lineage { Lineage }
@@ -122,6 +123,22 @@ pub fn make_faults(
   loss_percent = [0, 0, 20, 50][rng.below(4)]
   max_delay_ms = u16([0, 200, 3000, 40_000][rng.below(4)])
   Faults { crashes, network: Conditions { loss_percent, max_delay_ms, cuts, seed } }
+}
+
+// Returns the rows of every piece, in all of the revisions.
+pub fn all_rows(project: Project) -> Map<Size, Frozen<Rows>> {
+  var held = Map<Size, Frozen<Rows>>(), calculator = Calculator.new()
+  for release in project.releases {
+    for id, rows in release.originals { held[id] = rows }
+  }
+
+  for id in 0..project.lineage.pieces.size {
+    if not held.has(id) {
+      held[id] = Frozen.of(calculator.compute(project.lineage, id, held))
+    }
+  }
+
+  held
 }
 
 // Returns the time that a run spent on the pieces that it finished.

@@ -209,9 +209,11 @@ test "under crashes, cuts and losses at any time, each copy gets the model's cre
   expect cases_with_savings >= 300
 }
 
-test "the same, for any seed" (seed: Int) { _ = check_tangled_plan(seed) }
+test "in a tangled plan from any seed, each copy gets the model's credit" (seed: Int) {
+  _ = check_tangled_plan(seed)
+}
 
-test "the same, with some steps pinned" {
+test "with some steps pinned, each copy gets the model's credit" {
   set_time_limit(120s)
   var cases_with_savings = 0
   for seed in 0..200 {
@@ -223,6 +225,6 @@ test "the same, with some steps pinned" {
   expect cases_with_savings >= 100
 }
 
-test "the same, for runs that were once credited too much" {
+test "in runs that were once credited too much, each copy gets the model's credit" {
   expect check_tangled_plan(each(3459, 6284, 6389, 8602, 8724, 9557))
 }

@@ -5,7 +5,7 @@ import ./lineage { PieceId }
 import ./model
 import ./plan { Revision }
 import ./recovery
-import ./samples { chairs, computed_seconds, is_pinned, make_faults, with_some_pins }
+import ./samples { all_rows, chairs, computed_seconds, is_pinned, make_faults, with_some_pins }
 import ./savings
 import ./splitting
 import ./vault { Vault }
@@ -295,12 +295,12 @@ test "whatever fails, each revision gets the model's figures and no work is wast
 }
 
 // Generated numbers lean toward a few values, so this makes sure of many different plans.
-test "the same, for the first 500 seeds" {
+test "in 500 runs with faults, each revision gets the model's figures and no work is wasted" {
   set_time_limit(120s)
   for seed in 0..500 { check_case(seed) }
 }
 
-test "the same, with some steps pinned" {
+test "with some steps pinned, each revision gets the model's figures and no work is wasted" {
   set_time_limit(120s)
   for seed in 0..500 { check_case(seed, has_pins: true) }
 }
@@ -426,19 +426,8 @@ fn make_slow_plan(seed: Int, time_per_row: Duration) -> Plan {
 }
 
 fn longest_transfer(sample: Plan) -> Duration {
-  project = splitting.split(sample)
-  var held = Map<PieceId, Frozen<Rows>>(), calculator = Calculator.new()
-  for release in project.releases {
-    for id, rows in release.originals { held[id] = rows }
-  }
-
-  for id in 0..project.lineage.pieces.size {
-    if not held.has(id) {
-      held[id] = Frozen.of(calculator.compute(project.lineage, id, held))
-    }
-  }
-
-  sample.time_per_row * (held.map((_, rows) => rows.value.size).max() else 0)
+  sizes = all_rows(splitting.split(sample)).map((_, rows) => rows.value.size)
+  sample.time_per_row * (sizes.max() else 0)
 }
 
 test "if messages take no time, no worker is ever idle while a needed piece could start" {
@@ -449,7 +438,7 @@ test "if messages take no time, no worker is ever idle while a needed piece coul
   }
 }
 
-test "otherwise, it's idle only for as long as messages, transfers and noticing a crash take" {
+test "a worker is idle only for as long as messages, transfers and noticing a crash take" {
   set_time_limit(120s)
   var idle_seeds = List<Int>()
   for seed in 0..400 {
@@ -559,17 +548,17 @@ test "a piece that reaches its worker isn't thrown away, whatever happens to bys
 // for two heartbeats.
 fn one_at_a_time(sample: Plan) -> Duration {
   project = splitting.split(sample)
-  var held = copy project.releases[0].originals, calculator = Calculator.new(), total = 0s
+  rows = all_rows(project)
+  var time = 0s
   for id, piece in project.lineage.pieces {
-    if piece.first_revision > 0 or held.has(id) { continue }
-    held[id] = Frozen.of(calculator.compute(project.lineage, id, held))
-    total += Duration.from_seconds(piece.seconds)
+    if piece.first_revision > 0 or project.lineage.is_original(id) { continue }
+    time += Duration.from_seconds(piece.seconds)
     for sent in piece.parents + [id] {
-      total += sample.time_per_row * held[sent].value.size + heartbeat_interval * 2
+      time += sample.time_per_row * rows[sent].value.size + heartbeat_interval * 2
     }
   }
 
-  total
+  time
 }
 
 test "however often new rounds begin, a forecast is no later than if its work were done in turn" {
@@ -677,7 +666,7 @@ test "whatever the trouble, the sound worker builds the pieces that no other cou
   expect late_seeds == []
 }
 
-test "whatever the trouble, it gets through many short pieces between roll calls" {
+test "whatever the trouble, the sound worker gets through many short pieces between roll calls" {
   set_time_limit(120s)
   draft = Draft {
     inputs: [samples.one_figure("stock", 1), samples.store_sales(300, split_by: ["store"])],
