@@ -11,6 +11,63 @@ import ./splitting
 import ./vault { Vault }
 import ./worker { TooLarge }
 
+// Lets the tests in runs/ take a simulation a step at a time, and look inside its nodes.
+pub type Probe { pub readonly project: Project, simulation: Simulation }
+
+pub fn Probe.new(sample: Plan, faults: Faults) -> Probe {
+  project = splitting.split(sample)
+  simulation = Simulation.new(sample, project, faults)
+  Probe { project, simulation }
+}
+
+pub fn Probe.step(edit self) { @simulation.step() }
+
+pub fn Probe.change_network(edit self, conditions: Conditions) {
+  @simulation.network = Network.new(conditions, @simulation.time_per_row)
+}
+
+pub fn Probe.is_over(self) -> Bool { @simulation.is_over() }
+
+pub fn Probe.now(self) -> Duration { @simulation.now }
+
+pub fn Probe.journal(self) -> [Entry] { @simulation.journal }
+
+pub fn Probe.outcome(self) -> Outcome { @simulation.outcome() }
+
+pub fn Probe.has_first_forecast(self) -> Bool {
+  @simulation.forecast(@project.releases[0]) is not none
+}
+
+pub fn Probe.coordinator(self) -> read Coordinator { @simulation.coordinator }
+
+pub fn Probe.live_worker(self, id: WorkerId) -> read Worker? { @simulation.live_worker(id) }
+
+pub fn Probe.count_workers(self, counts: fn(Worker) -> Bool) -> Int {
+  @simulation.machines.count((_, machine) => machine.worker is some(worker) and counts(worker))
+}
+
+pub fn Probe.has_worker(self, fits: fn(Worker) -> Bool) -> Bool { @count_workers(fits) > 0 }
+
+pub fn Probe.count_on_the_way(self, counts: fn(Envelope) -> Bool) -> Int {
+  @simulation.agenda.unordered().count(next => next.happening is :arrive(sent) and counts(sent))
+}
+
+fn Probe.next(self) -> read Scheduled {
+  @simulation.agenda.peek() else panic("there's always a tick to come")
+}
+
+pub fn Probe.next_at(self) -> Duration { @next().at }
+
+// Returns the message that the next step delivers, if it delivers one.
+pub fn Probe.next_arrival(self) -> Envelope? {
+  if @next().happening is :arrive(envelope) { envelope } else { none }
+}
+
+// Returns the machine that the next step crashes, if it crashes one.
+pub fn Probe.next_crash(self) -> Size? {
+  if @next().happening is :crash(machine) { machine } else { none }
+}
+
 fn run_chairs(faults: Faults, budget_rows: Size = 2, source: Str = chairs) -> Outcome {
   sample = Plan { ..plan.parse(source), budget_rows }
   run(sample, splitting.split(sample), faults)
@@ -138,16 +195,16 @@ test "a figure that's too large names its piece" {
 }
 
 // Looks inside the vault and at every live member of the round, and not at what they've reported.
-fn Simulation.is_missing(self, id: PieceId, members: [WorkerId]) -> Bool {
-  @coordinator.vault.get(id) is none and members.all(member => {
+fn Probe.is_missing(self, id: PieceId, members: [WorkerId]) -> Bool {
+  @coordinator().vault.get(id) is none and members.all(member => {
     worker = @live_worker(member) else return true
     not worker.held.has(id) and worker.job?.piece != id
   })
 }
 
-fn Simulation.is_needed(self, id: PieceId, members: [WorkerId]) -> Bool {
-  if @coordinator.unfinished.has(id) { return true }
-  for child, piece in @lineage.pieces {
+fn Probe.is_needed(self, id: PieceId, members: [WorkerId]) -> Bool {
+  if @coordinator().unfinished.has(id) { return true }
+  for child, piece in @project.lineage.pieces {
     if piece.parents.has(id) and @is_missing(child, members) and @is_needed(child, members) {
       return true
     }
@@ -157,27 +214,27 @@ fn Simulation.is_needed(self, id: PieceId, members: [WorkerId]) -> Bool {
 }
 
 // Compares the coordinator's running account of the worst case with a fresh trace.
-fn Simulation.check_worst_case(self) {
-  lineage = @lineage.value
-  worst_case = @coordinator.worst_case
+fn Probe.check_worst_case(self) {
+  lineage = @project.lineage
+  worst_case = @coordinator().worst_case
   is_durable = List.filled_by(lineage.pieces.size, id => {
-    @coordinator.vault.get(id) is not none or @coordinator.results.has(id)
+    @coordinator().vault.get(id) is not none or @coordinator().results.has(id)
   })
 
-  is_built = recovery.trace_back(lineage, @coordinator.unfinished.keys(), is_durable)
+  is_built = recovery.trace_back(lineage, @coordinator().unfinished.keys(), is_durable)
   expect worst_case.is_durable == is_durable
   expect worst_case.seconds == samples.seconds_of(lineage, is_built)
   is_parent = recovery.parents_of(lineage, is_built)
-  expect @coordinator.vault.copies.all((id, _) => worst_case.relies_on(id) == is_parent[id])
+  expect @coordinator().vault.copies.all((id, _) => worst_case.relies_on(id) == is_parent[id])
 }
 
 // Goes by the plan's revisions and the delivered results, and not by the coordinator's own account.
-fn Simulation.is_outdated(self, id: PieceId) -> Bool {
-  piece = @lineage.pieces[id]
-  arrived = @releases[..@coordinator.revisions.arrived()]
+fn Probe.is_outdated(self, id: PieceId) -> Bool {
+  piece = @project.lineage.pieces[id]
+  arrived = @project.releases[..@coordinator().revisions.arrived()]
   for revision, release in arrived {
     if not piece.first_revision <= revision <= piece.last_revision { continue }
-    is_finished = release.results.all(result => @coordinator.results.has(result))
+    is_finished = release.results.all(result => @coordinator().results.has(result))
     if revision == arrived.size - 1 or not is_finished { return false }
   }
 
@@ -185,8 +242,8 @@ fn Simulation.is_outdated(self, id: PieceId) -> Bool {
 }
 
 // Checks a step that began with the vault as it is in `before`, and wrote these entries.
-fn Simulation.check_evictions(self, before: Vault, entries: [Entry]) {
-  vault = @coordinator.vault
+fn Probe.check_evictions(self, before: Vault, entries: [Entry]) {
+  vault = @coordinator().vault
   expect vault.copies.keys().filter(id => @is_outdated(id)) == []
 
   gone = before.copies.filter((id, _) => not vault.copies.has(id))
@@ -195,22 +252,22 @@ fn Simulation.check_evictions(self, before: Vault, entries: [Entry]) {
     expect entries.any(entry => entry.event == :evicted(id))
     made_room =
       entries.any(entry => entry.event is :saved(_, _)) and saved.size() > vault.free_rows()
-    expect @is_outdated(id) or (made_room and not is_pinned(@lineage.value, id))
+    expect @is_outdated(id) or (made_room and not is_pinned(@project.lineage, id))
   }
 }
 
 // Compares the answer to an offer with the model's. The step's entries begin at `first_new`.
-fn Simulation.check_offer(self, before: Vault, happening: Happening, first_new: Size) {
-  :arrive(Envelope { message: :offer(id, offered), .. }) = happening else return
-  events = @journal[first_new..].map(entry => entry.event)
+fn Probe.check_offer(self, before: Vault, arrival: Envelope?, first_new: Size) {
+  some(Envelope { message: :offer(id, offered), .. }) = arrival else return
+  events = @journal()[first_new..].map(entry => entry.event)
   if not events.any(event => event is :saved(_, _) | :declined(_)) { return }
 
   scene = Scene {
-    lineage: @lineage.value,
+    lineage: @project.lineage,
     budget_rows: before.budget_rows,
     copies: before.copies,
-    unfinished: @coordinator.unfinished.keys(),
-    journal: @journal[..first_new],
+    unfinished: @coordinator().unfinished.keys(),
+    journal: @journal()[..first_new],
   }
 
   expect events
@@ -219,60 +276,58 @@ fn Simulation.check_offer(self, before: Vault, happening: Happening, first_new: 
 
 // Takes a step. Nothing may arrive from a worker that has crashed, and a crash has to count each
 // piece that its worker had on the way.
-fn Simulation.step_and_check_senders(edit self, happening: Happening) {
-  if happening is :arrive(Envelope { from: :worker(sender), .. }) {
-    expect @live_worker(sender) is not none
-  }
+fn Probe.step_and_check_senders(edit self) {
+  if @next_arrival()?.from is some(:worker(sender)) { expect @live_worker(sender) is not none }
 
-  :crash(machine) = happening else return @step()
-  on_the_way = @agenda.unordered().count(next => {
-    next.happening is :arrive(Envelope { from: :worker(sender), message, .. })
+  machine = @next_crash() else return @step()
+  on_the_way = @count_on_the_way(envelope => {
+    envelope.from is :worker(sender)
       and sender.machine == machine
-      and message is :piece(_, _) | :offer(_, _)
+      and envelope.message is :piece(_, _) | :offer(_, _)
   })
 
-  first_new = @journal.size
+  first_new = @journal().size
   @step()
-  expect @journal[first_new..].count(entry => entry.event is :transfer_lost(_, _)) == on_the_way
+  expect @journal()[first_new..].count(entry => entry.event is :transfer_lost(_, _)) == on_the_way
 }
 
 // Checks the rules after every step of a run.
 fn audited_run(sample: Plan, faults: Faults) -> Outcome {
-  var simulation = Simulation.new(sample, splitting.split(sample), faults)
+  var probe = Probe.new(sample, faults)
   var members = List<WorkerId>(), computing_time = 0s
-  while not simulation.is_over() {
-    first_new = simulation.journal.size
-    since = simulation.now
-    vault_before = simulation.coordinator.vault
-    busy_count = simulation.machines.count((_, machine) => machine.worker?.job is not none)
-    next = copy simulation.agenda.peek() else panic("there's always a tick to come")
-    simulation.step_and_check_senders(next.happening)
-    computing_time += (simulation.now - since) * busy_count
-    expect simulation.now < 100h
+  while not probe.is_over() {
+    first_new = probe.journal().size
+    since = probe.now()
+    vault_before = probe.coordinator().vault
+    busy_count = probe.count_workers(worker => worker.job is not none)
+    arrival = probe.next_arrival()
+    probe.step_and_check_senders()
+    computing_time += (probe.now() - since) * busy_count
+    expect probe.now() < 100h
 
-    vault = simulation.coordinator.vault
+    vault = probe.coordinator().vault
     expect vault.copies.values().sum(saved => saved.rows.value.size) <= sample.budget_rows
-    for release in simulation.releases[..simulation.coordinator.revisions.arrived()] {
+    for release in probe.project.releases[..probe.coordinator().revisions.arrived()] {
       expect release.originals.all((id, _) => vault.originals.has(id))
     }
 
-    simulation.check_evictions(vault_before, simulation.journal[first_new..])
-    simulation.check_offer(vault_before, next.happening, first_new)
-    if simulation.journal.size > first_new { simulation.check_worst_case() }
-    for entry in simulation.journal[first_new..] {
+    probe.check_evictions(vault_before, probe.journal()[first_new..])
+    probe.check_offer(vault_before, arrival, first_new)
+    if probe.journal().size > first_new { probe.check_worst_case() }
+    for entry in probe.journal()[first_new..] {
       if entry.event is :round_began(_, census) {
         members = census.members.map(each => each.worker)
       }
 
       :started(starter, id) = entry.event else continue
       expect members.has(starter)
-      expect simulation.is_missing(id, members.filter(member => member != starter))
-      expect simulation.live_worker(starter) is some(worker) and not worker.held.has(id)
-      expect simulation.is_needed(id, members)
+      expect probe.is_missing(id, members.filter(member => member != starter))
+      expect probe.live_worker(starter) is some(worker) and not worker.held.has(id)
+      expect probe.is_needed(id, members)
     }
   }
 
-  outcome = simulation.outcome()
+  outcome = probe.outcome()
   expect outcome.computing_time() == computing_time
   outcome
 }
@@ -371,26 +426,23 @@ test "on a sound network, only a worker that has crashed is written off" (seed: 
 }
 
 // Looks at the live workers and the vault, and not at any census or schedule.
-fn Simulation.is_idle_with_work_to_do(self) -> Bool {
-  if not @machines.any((_, machine) => machine.worker is some(worker) and worker.job is none) {
-    return false
-  }
+fn Probe.is_idle_with_work_to_do(self) -> Bool {
+  if not @has_worker(worker => worker.job is none) { return false }
 
-  exists = List.filled_by(@lineage.pieces.size, id => {
-    @coordinator.vault.get(id) is not none
-      or @machines.any((_, machine) => machine.worker is some(worker) and worker.held.has(id))
+  exists = List.filled_by(@project.lineage.pieces.size, id => {
+    @coordinator().vault.get(id) is not none or @has_worker(worker => worker.held.has(id))
   })
 
-  is_begun = List.filled_by(exists.size, id => {
-    exists[id] or @machines.any((_, machine) => machine.worker?.job?.piece == id)
-  })
-
+  is_begun =
+    List.filled_by(exists.size, id => exists[id] or @has_worker(worker => worker.job?.piece == id))
   for id, is_needed in recovery.trace_back(
-    @lineage.value,
-    @coordinator.unfinished.keys(),
+    @project.lineage,
+    @coordinator().unfinished.keys(),
     is_begun,
   ) {
-    if is_needed and @lineage.pieces[id].parents.all(parent => exists[parent]) { return true }
+    if is_needed and @project.lineage.pieces[id].parents.all(parent => exists[parent]) {
+      return true
+    }
   }
 
   false
@@ -399,16 +451,16 @@ fn Simulation.is_idle_with_work_to_do(self) -> Bool {
 // Returns the longest stretch in which a worker was idle, a needed piece had all of its parents,
 // and nothing was started.
 fn longest_idleness(sample: Plan, faults: Faults) -> Duration {
-  var simulation = Simulation.new(sample, splitting.split(sample), faults)
+  var probe = Probe.new(sample, faults)
   var longest = 0s, since: Duration? = none
-  while not simulation.is_over() {
-    first_new = simulation.journal.size
-    simulation.step()
-    if since is some(start) { longest = max(longest, simulation.now - start) }
-    entries = simulation.journal[first_new..]
+  while not probe.is_over() {
+    first_new = probe.journal().size
+    probe.step()
+    if since is some(start) { longest = max(longest, probe.now() - start) }
+    entries = probe.journal()[first_new..]
     if entries.is_empty() { continue }
     if entries.any(entry => entry.event is :started(_, _)) { since = none }
-    since = if simulation.is_idle_with_work_to_do() { since else simulation.now } else { none }
+    since = if probe.is_idle_with_work_to_do() { since else probe.now() } else { none }
   }
 
   longest
@@ -467,14 +519,13 @@ test "a worker is idle only for as long as messages, transfers and noticing a cr
   expect idle_seeds == []
 }
 
-fn Simulation.holds(self, worker: WorkerId, id: PieceId) -> Bool {
+fn Probe.holds(self, worker: WorkerId, id: PieceId) -> Bool {
   @live_worker(worker) is some(live) and live.held.has(id)
 }
 
-// Returns the piece and its receiver, if that's what is to arrive.
-fn transfer_in(next: Scheduled) -> (PieceId, WorkerId)? {
-  :arrive(Envelope { to: :worker(to), message: :piece(id, _), .. }) =
-    next.happening else return none
+// Returns the piece and its receiver, if the message takes one to a worker.
+fn transfer_in(envelope: Envelope?) -> (PieceId, WorkerId)? {
+  some(Envelope { to: :worker(to), message: :piece(id, _), .. }) = envelope else return none
   (id, to)
 }
 
@@ -485,17 +536,17 @@ test "by the time that a slow piece arrives, it has been sent again every five s
   for seed in 0..300 {
     var sample = make_slow_plan(seed, 21s)
     sample.revisions.truncate(1)
-    var simulation = Simulation.new(sample, splitting.split(sample), instant)
-    while not simulation.is_over() {
-      transfer = transfer_in(simulation.agenda.peek() else panic("there's always a tick to come"))
-      is_new = transfer is some((id, to)) and not simulation.holds(to, id)
-      simulation.step()
+    var probe = Probe.new(sample, instant)
+    while not probe.is_over() {
+      transfer = transfer_in(probe.next_arrival())
+      is_new = transfer is some((id, to)) and not probe.holds(to, id)
+      probe.step()
       (id, to) = transfer else continue
-      worker = simulation.live_worker(to) else panic("nobody crashes")
+      worker = probe.live_worker(to) else panic("nobody crashes")
       if not is_new or not worker.held.has(id) { continue }
       if worker.job is not none { to_busy_workers += 1 }
 
-      repeats = simulation.agenda.unordered().count(next => transfer_in(next) == transfer)
+      repeats = probe.count_on_the_way(envelope => transfer_in(envelope) == transfer)
       travel_time = sample.time_per_row * worker.held[id].value.size
       if heartbeat_interval * (repeats + 1) < travel_time { silent_seeds.push_unique(seed) }
     }
@@ -519,23 +570,21 @@ test "a piece that reaches its worker isn't thrown away, whatever happens to bys
       }
     }
 
-    var simulation = Simulation.new(sample, splitting.split(sample), Faults { crashes })
+    var probe = Probe.new(sample, Faults { crashes })
     var arrived_at = Map<PieceId, Duration>(), census_at = 0s
-    while not simulation.is_over() {
-      transfer = transfer_in(simulation.agenda.peek() else panic("there's always a tick to come"))
-      simulation.step()
+    while not probe.is_over() {
+      transfer = transfer_in(probe.next_arrival())
+      probe.step()
       if transfer is some((id, to))
           and to == samples.ann
-          and simulation.lineage.value.is_original(id) {
-        _ = arrived_at.get_or_insert(id, simulation.now)
+          and probe.project.lineage.is_original(id) {
+        _ = arrived_at.get_or_insert(id, probe.now())
       }
 
-      if simulation.journal.last() is some(Entry { at, event: :round_began(_, _) }) {
-        census_at = at
-      }
+      if probe.journal().last() is some(Entry { at, event: :round_began(_, _) }) { census_at = at }
 
-      if simulation.now < census_at + 1s { continue }
-      if arrived_at.any((id, at) => at < census_at and not simulation.holds(samples.ann, id)) {
+      if probe.now() < census_at + 1s { continue }
+      if arrived_at.any((id, at) => at < census_at and not probe.holds(samples.ann, id)) {
         wasteful_seeds.push_unique(seed)
       }
     }
@@ -641,10 +690,10 @@ fn meets_deadline(take sample: Plan, trouble: Trouble, seed: Int, deadline: Dura
 
   (loss_percent, delay) = [(0, 0), (0, 200), (30, 200), (0, 10_000)][rng.below(4)]
   faults = Faults { crashes, network: Conditions { loss_percent, max_delay_ms: u16(delay), seed } }
-  var simulation = Simulation.new(sample, splitting.split(sample), faults)
-  while simulation.now <= deadline {
-    if simulation.forecast(simulation.releases[0]) is not none { return true }
-    simulation.step()
+  var probe = Probe.new(sample, faults)
+  while probe.now() <= deadline {
+    if probe.has_first_forecast() { return true }
+    probe.step()
   }
 
   false
@@ -718,17 +767,13 @@ fn make_disaster(seed: Int, workers: Size, within_seconds: Int) -> Disaster {
 }
 
 // The network is perfect until the disaster, so that it interrupts the same work with any budget.
-fn journal_of(sample: Plan, project: Project, disaster: Disaster) -> List<Entry> {
+fn journal_of(sample: Plan, disaster: Disaster) -> List<Entry> {
   perfect = Conditions { max_delay_ms: 0, cuts: disaster.network.cuts }
-  var simulation =
-    Simulation.new(sample, project, Faults { crashes: disaster.crashes, network: perfect })
-  while simulation.agenda.peek() is some(next) and next.at.seconds() < disaster.start {
-    simulation.step()
-  }
-
-  simulation.network = Network.new(disaster.network, sample.time_per_row)
-  while not simulation.is_over() { simulation.step() }
-  take simulation.journal
+  var probe = Probe.new(sample, Faults { crashes: disaster.crashes, network: perfect })
+  while probe.next_at().seconds() < disaster.start { probe.step() }
+  probe.change_network(disaster.network)
+  while not probe.is_over() { probe.step() }
+  copy probe.journal()
 }
 
 fn writes_off_a_survivor(journal: [Entry], disaster: Disaster) -> Bool {
@@ -750,8 +795,8 @@ test "after a disaster in mid-work, the time spared is the extra computing of a 
     )
     project = splitting.split(sample)
     disaster = make_disaster(seed, sample.workers, if is_tangled { 800 } else { 150 })
-    with_copies = journal_of(sample, project, disaster)
-    without = journal_of(Plan { ..sample, budget_rows: 0 }, project, disaster)
+    with_copies = journal_of(sample, disaster)
+    without = journal_of(Plan { ..sample, budget_rows: 0 }, disaster)
 
     // Losses can silence a survivor, which is a second disaster that only one of the runs has.
     if writes_off_a_survivor(with_copies + without, disaster) {
