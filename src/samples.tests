@@ -4,6 +4,7 @@ import ./calculator { Calculator }
 import ./drafts { Draft, Input, Row, row, scale, total }
 import ./journal { Entry }
 import ./lineage { Lineage }
+import ./model
 import ./network { Conditions, Outage }
 import ./plan { Plan }
 import ./protocol { Census, Inventory, Progress, WorkerId }
@@ -88,6 +89,17 @@ pub fn two_regions(workers: Int, budget_rows: Int, corrected_at: [Int] = []) -> 
 
   for number, at in corrected_at { draft.correct(at, "sales", row("south chair", 6 + number)) }
   draft
+}
+
+// Returns a plan for several workers, with steps so long that waiting for one stands out.
+pub fn make_slow_plan(seed: Int, time_per_row: Duration) -> Plan {
+  source = if seed % 2 == 0 { model.make_tangled_plan(seed) } else { model.make_case(seed).source }
+  var sample = Plan { ..plan.parse(source), workers: u16(2 + seed % 3), time_per_row }
+  for edit table in sample.tables {
+    if edit table.step is some(step) { step.seconds *= 15 }
+  }
+
+  sample
 }
 
 // Pins about a third of the steps.

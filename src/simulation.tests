@@ -1,3 +1,4 @@
+// Runs of the chairs plan, and the means for the tests in runs/ to follow generated ones.
 import random
 import ./copies_model { Scene }
 import ./drafts { Draft, scale, subtract, total }
@@ -7,7 +8,6 @@ import ./plan { Revision }
 import ./recovery
 import ./samples { all_rows, chairs, computed_seconds, is_pinned, make_faults, with_some_pins }
 import ./savings
-import ./splitting
 import ./vault { Vault }
 import ./worker { TooLarge }
 
@@ -423,174 +423,6 @@ test "on a sound network, only a worker that has crashed is written off" (seed: 
     if entry.event is :joined(worker) { down.swap_remove(worker.machine) }
     if entry.event is :written_off(worker) { expect down.has(worker.machine) }
   }
-}
-
-// Looks at the live workers and the vault, and not at any census or schedule.
-fn Probe.is_idle_with_work_to_do(self) -> Bool {
-  if not @has_worker(worker => worker.job is none) { return false }
-
-  exists = List.filled_by(@project.lineage.pieces.size, id => {
-    @coordinator().vault.get(id) is not none or @has_worker(worker => worker.held.has(id))
-  })
-
-  is_begun =
-    List.filled_by(exists.size, id => exists[id] or @has_worker(worker => worker.job?.piece == id))
-  for id, is_needed in recovery.trace_back(
-    @project.lineage,
-    @coordinator().unfinished.keys(),
-    is_begun,
-  ) {
-    if is_needed and @project.lineage.pieces[id].parents.all(parent => exists[parent]) {
-      return true
-    }
-  }
-
-  false
-}
-
-// Returns the longest stretch in which a worker was idle, a needed piece had all of its parents,
-// and nothing was started.
-fn longest_idleness(sample: Plan, faults: Faults) -> Duration {
-  var probe = Probe.new(sample, faults)
-  var longest = 0s, since: Duration? = none
-  while not probe.is_over() {
-    first_new = probe.journal().size
-    probe.step()
-    if since is some(start) { longest = max(longest, probe.now() - start) }
-    entries = probe.journal()[first_new..]
-    if entries.is_empty() { continue }
-    if entries.any(entry => entry.event is :started(_, _)) { since = none }
-    since = if probe.is_idle_with_work_to_do() { since else probe.now() } else { none }
-  }
-
-  longest
-}
-
-// Returns a plan for several workers, with steps so long that waiting for one stands out.
-fn make_slow_plan(seed: Int, time_per_row: Duration) -> Plan {
-  source = if seed % 2 == 0 { model.make_tangled_plan(seed) } else { model.make_case(seed).source }
-  var sample = Plan { ..plan.parse(source), workers: u16(2 + seed % 3), time_per_row }
-  for edit table in sample.tables {
-    if edit table.step is some(step) { step.seconds *= 15 }
-  }
-
-  sample
-}
-
-fn longest_transfer(sample: Plan) -> Duration {
-  sizes = all_rows(splitting.split(sample)).map((_, rows) => rows.value.size)
-  sample.time_per_row * (sizes.max() else 0)
-}
-
-test "if messages take no time, no worker is ever idle while a needed piece could start" {
-  set_time_limit(120s)
-  instant = Faults { network: Conditions { max_delay_ms: 0 } }
-  for seed in 0..200 {
-    expect (seed, longest_idleness(make_slow_plan(seed, 0s), instant)) == (seed, 0s)
-  }
-}
-
-test "a worker is idle only for as long as messages, transfers and noticing a crash take" {
-  set_time_limit(120s)
-  var idle_seeds = List<Int>()
-  for seed in 0..400 {
-    var rng = random.stream(seed, 2)
-    sample = make_slow_plan(seed, [10ms, 300ms, 2s][rng.below(3)])
-    var faults = Faults {
-      network: Conditions { max_delay_ms: u16([0, 200, 2000][rng.below(3)]), seed },
-    }
-
-    var limit = heartbeat_interval * 3
-      + 1ms * Int(faults.network.max_delay_ms) * 8
-      + longest_transfer(sample) * 2
-    if rng.chance(0.5) {
-      faults.crashes.push(Outage {
-        machine: 2,
-        start: u32(rng.below(900)),
-        length: u32(rng.below(90)),
-      })
-
-      limit += 35s
-    }
-
-    if longest_idleness(sample, faults) > limit { idle_seeds.push(seed) }
-  }
-
-  expect idle_seeds == []
-}
-
-fn Probe.holds(self, worker: WorkerId, id: PieceId) -> Bool {
-  @live_worker(worker) is some(live) and live.held.has(id)
-}
-
-// Returns the piece and its receiver, if the message takes one to a worker.
-fn transfer_in(envelope: Envelope?) -> (PieceId, WorkerId)? {
-  some(Envelope { to: :worker(to), message: :piece(id, _), .. }) = envelope else return none
-  (id, to)
-}
-
-test "by the time that a slow piece arrives, it has been sent again every five seconds" {
-  set_time_limit(120s)
-  instant = Faults { network: Conditions { max_delay_ms: 0 } }
-  var silent_seeds = List<Int>(), to_busy_workers = 0
-  for seed in 0..300 {
-    var sample = make_slow_plan(seed, 21s)
-    sample.revisions.truncate(1)
-    var probe = Probe.new(sample, instant)
-    while not probe.is_over() {
-      transfer = transfer_in(probe.next_arrival())
-      is_new = transfer is some((id, to)) and not probe.holds(to, id)
-      probe.step()
-      (id, to) = transfer else continue
-      worker = probe.live_worker(to) else panic("nobody crashes")
-      if not is_new or not worker.held.has(id) { continue }
-      if worker.job is not none { to_busy_workers += 1 }
-
-      repeats = probe.count_on_the_way(envelope => transfer_in(envelope) == transfer)
-      travel_time = sample.time_per_row * worker.held[id].value.size
-      if heartbeat_interval * (repeats + 1) < travel_time { silent_seeds.push_unique(seed) }
-    }
-  }
-
-  expect silent_seeds == []
-  expect to_busy_workers >= 100
-}
-
-test "a piece that reaches its worker isn't thrown away, whatever happens to bystanders" {
-  set_time_limit(120s)
-  var wasteful_seeds = List<Int>()
-  for seed in 0..200 {
-    // Two bystanders are hardly ever up, so each roll call waits for one of them.
-    var sample = Plan { ..make_slow_plan(seed, 21s), workers: 3 }, rng = random.stream(seed, 2)
-    sample.revisions.truncate(1)
-    var crashes = List<Outage>()
-    for machine in 2..=3 {
-      for start in rng.below(20)..600 by 20 {
-        crashes.push(Outage { machine, start: u32(start), length: 18 })
-      }
-    }
-
-    var probe = Probe.new(sample, Faults { crashes })
-    var arrived_at = Map<PieceId, Duration>(), census_at = 0s
-    while not probe.is_over() {
-      transfer = transfer_in(probe.next_arrival())
-      probe.step()
-      if transfer is some((id, to))
-          and to == samples.ann
-          and probe.project.lineage.is_original(id) {
-        _ = arrived_at.get_or_insert(id, probe.now())
-      }
-
-      if probe.journal().last() is some(Entry { at, event: :round_began(_, _) }) { census_at = at }
-
-      if probe.now() < census_at + 1s { continue }
-      if arrived_at.any((id, at) => at < census_at and not probe.holds(samples.ann, id)) {
-        wasteful_seeds.push_unique(seed)
-      }
-    }
-  }
-
-  expect wasteful_seeds == []
 }
 
 // The time that the first forecast takes if nothing is done in parallel, and each transfer waits
