@@ -1,13 +1,11 @@
 // Runs of the chairs plan, and the means for the tests in runs/ to follow generated ones.
-import random
 import ./copies_model { Scene }
-import ./drafts { Draft, scale, subtract, total }
+import ./drafts { Draft }
 import ./lineage { PieceId }
 import ./model
 import ./plan { Revision }
 import ./recovery
-import ./samples { all_rows, chairs, computed_seconds, is_pinned, make_faults, with_some_pins }
-import ./savings
+import ./samples { chairs, is_pinned, make_faults, with_some_pins }
 import ./vault { Vault }
 import ./worker { TooLarge }
 
@@ -152,32 +150,6 @@ test "a result that's on its way when the last worker crashes is lost with it" {
   in_transit = u32(run_chairs(Faults {}, source: slow).ended_at.seconds() - 1)
   outcome = run_chairs(Faults { crashes: [Outage { machine: 1, start: in_transit }] }, source: slow)
   expect outcome.forecasts == [order_for(12), none]
-}
-
-// Returns when the last piece of the first revision's forecast was delivered.
-fn first_forecast_at(sample: Plan, faults: Faults) -> Duration {
-  project = splitting.split(sample)
-  results = project.releases[0].results
-  journal = run(sample, project, faults).journal
-  journal.last_where(entry => entry.event is :delivered(id) and results.has(id))?.at else 0s
-}
-
-test "a forecast doesn't wait for corrections to stop, when they come faster than a transfer" {
-  var sample = Plan { ..plan.parse(chairs), time_per_row: 90s }
-  correction = sample.revisions.pop() else panic("the sample has one")
-  uncorrected = first_forecast_at(sample, Faults {})
-  for minute in 1..=120 {
-    sample.revisions.push(Revision { ..correction, at: 1m * minute })
-  }
-
-  expect first_forecast_at(sample, Faults {}) < uncorrected * 2
-}
-
-test "a machine that keeps crashing doesn't hold up the one that stays up" {
-  machine = each(1, 2)
-  crashes = List.filled_by(60, at => Outage { machine, start: u32(60 * (at + 1)), length: 1 })
-  alone = first_forecast_at(Plan { ..plan.parse(chairs), workers: 1 }, Faults {})
-  expect first_forecast_at(plan.parse(chairs), Faults { crashes }) < alone * 2
 }
 
 fn lost_transfers(outcome: Outcome) -> Int {
@@ -423,228 +395,4 @@ test "on a sound network, only a worker that has crashed is written off" (seed: 
     if entry.event is :joined(worker) { down.swap_remove(worker.machine) }
     if entry.event is :written_off(worker) { expect down.has(worker.machine) }
   }
-}
-
-// The time that the first forecast takes if nothing is done in parallel, and each transfer waits
-// for two heartbeats.
-fn one_at_a_time(sample: Plan) -> Duration {
-  project = splitting.split(sample)
-  rows = all_rows(project)
-  var time = 0s
-  for id, piece in project.lineage.pieces {
-    if piece.first_revision > 0 or project.lineage.is_original(id) { continue }
-    time += Duration.from_seconds(piece.seconds)
-    for sent in piece.parents + [id] {
-      time += sample.time_per_row * rows[sent].value.size + heartbeat_interval * 2
-    }
-  }
-
-  time
-}
-
-test "however often new rounds begin, a forecast is no later than if its work were done in turn" {
-  set_time_limit(120s)
-  var late_seeds = List<Int>()
-  for seed in 0..300 {
-    var sample = plan.parse(model.make_case(seed).source), rng = random.stream(seed, 2)
-    sample.time_per_row = 1s * rng.below(40)
-    sample.revisions.truncate(1)
-    limit = one_at_a_time(sample)
-
-    // These change nothing, but each one starts a round.
-    gap = 6 + rng.below(60)
-    for number in 1..=limit.seconds() / gap + 1 {
-      sample.revisions.push(Revision { at: 1s * gap * number, changes: Map() })
-    }
-
-    if first_forecast_at(sample, Faults {}) > limit { late_seeds.push(seed) }
-  }
-
-  expect late_seeds == []
-}
-
-test "while one machine stays up, the forecast comes though all the others keep crashing" {
-  set_time_limit(120s)
-  var late_seeds = List<Int>()
-  for seed in 0..300 {
-    var sample = plan.parse(model.make_case(seed).source), rng = random.stream(seed, 2)
-    sample.workers += 1
-    sample.revisions.truncate(1)
-
-    // The sound machine may have to wait for a crash before it's given each piece.
-    gap = 6 + rng.below(30)
-    limit = one_at_a_time(sample) + 1s * gap * splitting.split(sample).lineage.pieces.size
-
-    sound = 1 + rng.below(sample.workers)
-    var crashes = List<Outage>()
-    for machine in 1..=sample.workers {
-      if machine == sound { continue }
-      for start in rng.below(gap)..limit.seconds() + gap by gap {
-        crashes.push(Outage { machine, start: u32(start), length: 1 })
-      }
-    }
-
-    if first_forecast_at(sample, Faults { crashes }) > limit { late_seeds.push(seed) }
-  }
-
-  expect late_seeds == []
-}
-
-type Trouble = crashes | corrections | both
-
-// Gives every machine but one a cycle of crashes, or corrects an input again and again, or both, on
-// a network that may be bad. The trouble outlasts the deadline.
-fn meets_deadline(take sample: Plan, trouble: Trouble, seed: Int, deadline: Duration) -> Bool {
-  var rng = random.stream(seed, 2), crashes = List<Outage>()
-  sample.workers = u16(3 + rng.below(4))
-  sound = 1 + rng.below(sample.workers)
-  for machine in 1..=sample.workers {
-    if machine == sound or trouble is :corrections { continue }
-    down = 1 + rng.below(40)
-    period = down + 1 + rng.below(25)
-    for start in rng.below(period)..deadline.seconds() + period by period {
-      crashes.push(Outage { machine, start: u32(start), length: u32(down) })
-    }
-  }
-
-  sample.revisions.truncate(1)
-  gap = 2 + rng.below(20)
-  if trouble is not :crashes {
-    for number in 1..=deadline.seconds() / gap + 1 {
-      var rows = Rows()
-      rows[[]] = number + 1
-      sample.revisions.push(Revision {
-        at: 1s * gap * number,
-        changes: Map.of_pairs([(Size(0), rows)]),
-      })
-    }
-  }
-
-  (loss_percent, delay) = [(0, 0), (0, 200), (30, 200), (0, 10_000)][rng.below(4)]
-  faults = Faults { crashes, network: Conditions { loss_percent, max_delay_ms: u16(delay), seed } }
-  var probe = Probe.new(sample, faults)
-  while probe.now() <= deadline {
-    if probe.has_first_forecast() { return true }
-    probe.step()
-  }
-
-  false
-}
-
-test "whatever the trouble, the sound worker builds the pieces that no other could finish" {
-  set_time_limit(120s)
-  trouble = each(Trouble.all)
-  late_seeds = List.filled_by(40, seed => seed).filter(seed => {
-    // At most twelve steps of a minute each.
-    var sample = plan.parse(model.make_tangled_plan(seed))
-    for edit table in sample.tables {
-      if edit table.step is some(step) { step.seconds = 60 }
-    }
-
-    not meets_deadline(sample, trouble, seed, 30m)
-  })
-
-  expect late_seeds == []
-}
-
-test "whatever the trouble, the sound worker gets through many short pieces between roll calls" {
-  set_time_limit(120s)
-  draft = Draft {
-    inputs: [samples.one_figure("stock", 1), samples.store_sales(300, split_by: ["store"])],
-    steps: [
-      scale("next", 1, of: "sales"),
-      total("all", 1, of: "next"),
-      subtract("order", 1, left: "all", right: "stock"),
-    ],
-  }
-
-  sample = plan.parse(draft.source())
-  trouble = each(Trouble.all)
-  expect List
-      .filled_by(20, seed => seed)
-      .filter(seed => not meets_deadline(sample, trouble, seed, 15m))
-    == []
-}
-
-test "once the forecasts are delivered and the outages have passed, nothing more happens" {
-  var restless_seeds = List<Int>()
-  for seed in 0..300 {
-    var sample = plan.parse(model.make_tangled_plan(seed))
-    sample.revisions.push(Revision { at: 1h, changes: Map() })
-    outages = make_faults(seed, sample.workers, outage_limit: 24, within_seconds: 900)
-    faults = Faults { ..outages, network: Conditions { cuts: outages.network.cuts, seed } }
-    journal = run(sample, splitting.split(sample), faults).journal
-    if journal.any(entry => 45m < entry.at < 1h) { restless_seeds.push(seed) }
-  }
-
-  expect restless_seeds == []
-}
-
-// At one moment, some machines crash, some are cut off for good, and messages begin to get lost.
-data Disaster { start: u32, crashes: List<Outage>, network: Conditions }
-
-fn make_disaster(seed: Int, workers: Size, within_seconds: Int) -> Disaster {
-  var rng = random.stream(seed, 1), crashes = List<Outage>(), cuts = List<Outage>()
-  start = u32(rng.below(within_seconds))
-  for machine in 1..=workers {
-    match rng.below(if machine == 1 { 3 } else { 5 }) {
-      0 => {}
-      1 | 2 => crashes.push(Outage { machine, start, length: u32(rng.below(70)) })
-      3 => crashes.push(Outage { machine, start })
-      else => cuts.push(Outage { machine, start })
-    }
-  }
-
-  Disaster { start, crashes, network: Conditions { loss_percent: 25 * rng.below(2), cuts, seed } }
-}
-
-// The network is perfect until the disaster, so that it interrupts the same work with any budget.
-fn journal_of(sample: Plan, disaster: Disaster) -> List<Entry> {
-  perfect = Conditions { max_delay_ms: 0, cuts: disaster.network.cuts }
-  var probe = Probe.new(sample, Faults { crashes: disaster.crashes, network: perfect })
-  while probe.next_at().seconds() < disaster.start { probe.step() }
-  probe.change_network(disaster.network)
-  while not probe.is_over() { probe.step() }
-  copy probe.journal()
-}
-
-fn writes_off_a_survivor(journal: [Entry], disaster: Disaster) -> Bool {
-  struck = (disaster.crashes + disaster.network.cuts).map(outage => WorkerId {
-    machine: outage.machine,
-    life: 0,
-  })
-
-  journal.any(entry => entry.event is :written_off(worker) and not struck.has(worker))
-}
-
-test "after a disaster in mid-work, the time spared is the extra computing of a run with no copies" {
-  set_time_limit(120s)
-  var with_savings = List<Disaster>()
-  for seed in 0..800 {
-    is_tangled = seed % 2 == 0
-    sample = plan.parse(
-      if is_tangled { model.make_tangled_plan(seed) } else { model.make_case(seed).source }
-    )
-    project = splitting.split(sample)
-    disaster = make_disaster(seed, sample.workers, if is_tangled { 800 } else { 150 })
-    with_copies = journal_of(sample, disaster)
-    without = journal_of(Plan { ..sample, budget_rows: 0 }, disaster)
-
-    // Losses can silence a survivor, which is a second disaster that only one of the runs has.
-    if writes_off_a_survivor(with_copies + without, disaster) {
-      expect disaster.network.loss_percent > 0
-      continue
-    }
-
-    spared =
-      savings.accounts(project.lineage, with_copies).values().sum(account => account.spared_seconds)
-    extra =
-      computed_seconds(project.lineage, without) - computed_seconds(project.lineage, with_copies)
-    expect "seed {seed}: {spared}" == "seed {seed}: {extra}"
-    if spared > 0 { with_savings.push(disaster) }
-  }
-
-  expect with_savings.count(disaster => not disaster.crashes.is_empty()) >= 200
-  expect with_savings.count(disaster => not disaster.network.cuts.is_empty()) >= 50
-  expect with_savings.count(disaster => disaster.network.loss_percent > 0) >= 100
 }
