@@ -1,10 +1,7 @@
 #!/usr/bin/env python3
 """Runs the built program on steps that combine a finely split table with a large one. Each takes a
 second or two, and would take far longer if every piece meant reading all of the large table."""
-import json
-import os
-import subprocess
-from concurrent.futures import ThreadPoolExecutor
+from limited_runs import check_all, run_plan
 
 STORES = 4000
 CPU_SECONDS = 15
@@ -24,14 +21,8 @@ def check(name, op, left, right, expected_sum):
             {"name": "all", "seconds": 60, "op": "total", "of": "both", "by": []},
         ],
     }
-    with open(f"{name}.json", "w") as file:
-        json.dump(plan, file)
-
-    limited = ["sh", "-c", f'ulimit -t {CPU_SECONDS} && exec "$@"', "sh", os.environ["PROGRAM"]]
-    run = subprocess.run([*limited, f"{name}.json"], capture_output=True, text=True)
-    assert run.returncode >= 0, f"{name}: killed, with a limit of {CPU_SECONDS} seconds of CPU"
-    assert run.returncode == 0, f"{name}: {run.stderr}"
-    assert int(run.stdout.splitlines()[2].replace(",", "")) == expected_sum, name
+    output = run_plan(name, plan, CPU_SECONDS)
+    assert int(output.splitlines()[2].replace(",", "")) == expected_sum, name
 
 
 keys = ["store", "product"]
@@ -51,8 +42,4 @@ for op, each in ("add", 7), ("subtract", 3), ("multiply", 10):
         cases.append(("_".join([*left, op, *right]), op, table(keys, demand, left),
                       table(keys, stock, right), len(demand) * each))
 
-with ThreadPoolExecutor(4) as pool:
-    runs = [pool.submit(check, *case) for case in cases]
-
-failures = [str(run.exception()) for run in runs if run.exception()]
-assert not failures, "\n".join(failures)
+check_all(check, cases)

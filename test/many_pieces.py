@@ -1,10 +1,7 @@
 #!/usr/bin/env python3
 """Runs the built program on sales that are cut into a piece for each row. Each case takes a few
 seconds, and would take far longer if every piece, message or read meant looking at all the others."""
-import json
-import os
-import subprocess
-from concurrent.futures import ThreadPoolExecutor
+from limited_runs import check_all, run_plan
 
 ROWS = 40_000
 CPU_SECONDS = 30
@@ -30,15 +27,8 @@ def check(name, steps, budget_rows, expected_sum, options=(), revisions=()):
         "steps": steps,
         "revisions": revisions,
     }
-    with open(f"{name}.json", "w") as file:
-        json.dump(plan, file)
-
-    limited = ["sh", "-c", f'ulimit -t {CPU_SECONDS} && exec "$@"', "sh", os.environ["PROGRAM"]]
-    run = subprocess.run([*limited, f"{name}.json", *options], capture_output=True, text=True)
-    assert run.returncode >= 0, f"{name}: killed, with a limit of {CPU_SECONDS} seconds of CPU"
-    assert run.returncode == 0, f"{name}: {run.stderr}"
-
-    forecast = run.stdout.split("\n\nCopies")[0].split("\n\n")[-1].splitlines()[2:]
+    output = run_plan(name, plan, CPU_SECONDS, options)
+    forecast = output.split("\n\nCopies")[0].split("\n\n")[-1].splitlines()[2:]
     assert sum(int(row.split()[-1].replace(",", "")) for row in forecast) == expected_sum, name
 
 
@@ -56,8 +46,4 @@ cases = [
     ("pins_stay", [pinned, again, summed_again], ROWS + 10, 2 * sold),
     ("pins_evict", [doubled, {**again, "pin": True}, summed_again], ROWS // 2, 2 * sold),
 ]
-with ThreadPoolExecutor(4) as pool:
-    runs = [pool.submit(check, *case) for case in cases]
-
-failures = [str(run.exception()) for run in runs if run.exception()]
-assert not failures, "\n".join(failures)
+check_all(check, cases)
