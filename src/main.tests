@@ -1,8 +1,8 @@
 // Runs the real main on a simulated machine. These tests are about its options and exit codes, and
 // those in command/ about what it prints.
 import server/scenarios { CommandResult, run_command }
-import ./drafts { Draft }
-import ./samples { chairs, too_many_chairs }
+import ./drafts { Draft, Input, row, scale }
+import ./samples { chairs, too_many_chairs, two_regions }
 
 // Runs the scene on a machine that has this text in the file "plan".
 pub fn with_source(source: Str, scene: fn()) {
@@ -72,4 +72,20 @@ test "a damaged plan is refused or runs, and never panics" (position: u16, new_b
   if new_byte is some(byte) { source[at] = byte } else { source.truncate(at) }
   damaged = plan.parse(source) catch _ { return }
   expect simulation.run(damaged, splitting.split(damaged), Faults {}).is_complete()
+}
+
+test "a figure that's scaled just past the largest is a failure" with scenarios {
+  sales = Input { name: "sales", columns: ["product"], rows: [row("chair", 1 << 62)] }
+  draft = Draft { inputs: [sales], steps: [scale("regional", 100, of: "sales", times: 2)] }
+  with_plan(draft, () => {
+    expect run_command("plan --delay 0")
+      == CommandResult { exit_code: 1, stderr: "forecast: a figure in regional r1 is too large\n" }
+  })
+}
+
+test "a plan with one worker has no second one to cut off" with scenarios {
+  with_plan(two_regions(workers: 1, budget_rows: 0), () => {
+    expect refusal("plan --cut 2@5 --delay 0")
+      == "forecast: 2@5: the workers are numbered from 1 to 1\n"
+  })
 }

@@ -203,3 +203,20 @@ fn leaves_out_a_trial(output: Str) -> Bool {
   words = output.lines()[0].words().list()
   words[1] != words[words.size - 1]
 }
+
+test "if every run is late, a drill chooses budget 0" with scenarios {
+  expected = """
+    Trials: 3. Finished with every budget: 3.
+    budget  gave up  mean computing  mean wait  longest wait  late
+         0        0         0:13:30    0:13:40       0:16:10     3
+         2        0         0:10:43    0:10:53       0:12:50     3
+    Choose --budget 0
+    Repeat its longest wait with --seed 3 --crash 1@450+10
+
+    """
+
+  with_plan(two_regions(workers: 1, budget_rows: 0), () => {
+    expect run_command("plan --drill 150+10 --budgets 2 --deadline 100 --delay 0")
+      == CommandResult { stdout: expected }
+  })
+}

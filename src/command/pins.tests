@@ -321,3 +321,42 @@ test "an input can't have a pin" with scenarios {
       == "forecast: plan: \"inputs[0]\": line 5: the name at column 24 isn't allowed here\n"
   })
 }
+
+test "the timeline shows each piece that a pinned copy leaves no room for" with scenarios {
+  expected = """
+    0:00:00  revision 1 arrives
+    0:00:00  round 1 begins with worker 1
+    0:00:00  worker 1 starts regional[north] r1
+    0:01:40  worker 1 finishes regional[north] r1
+    0:01:40  worker 1 starts regional[south] r1
+    0:01:40  the vault saves regional[north] r1
+    0:03:20  worker 1 finishes regional[south] r1
+    0:03:20  worker 1 starts national r1
+    0:03:20  the vault declines regional[south] r1
+    0:08:20  worker 1 finishes national r1
+    0:08:20  worker 1 starts order r1
+    0:08:20  the vault declines national r1
+    0:08:30  worker 1 finishes order r1
+    0:08:30  order r1 is delivered
+
+    Forecast order, revision 1, ready at 0:08:30
+    product  quantity
+    chair          24
+
+    Copies, with a budget of 1 row
+    piece               rows  now   reads   spared
+    regional[north] r1     1  kept      0  0:00:00
+    total                  1  kept         0:00:00
+
+    Recomputed after 0 crashes and 0 lost transfers: nothing
+
+    Finished at 0:08:30. An undisturbed run gives the same figures at 0:08:30.
+    Workers computed for 0:08:30 in all.
+    With no copies, they compute for 0:08:30 and finish at 0:08:30. Copies really spared 0:00:00.
+
+    """
+
+  with_plan(two_regions(workers: 1, budget_rows: 1).with_pin("regional"), () => {
+    expect run_command("plan --timeline --delay 0") == CommandResult { stdout: expected }
+  })
+}

@@ -250,3 +250,27 @@ test "what's said of a run with no copies is what --budget 0 prints" with scenar
     expect lines.any(line => line.contains(words))
   }
 }
+
+test "a crash of a machine that's down already isn't counted" with scenarios {
+  expected = """
+    Forecast order, revision 1, ready at 0:10:10
+    product  quantity
+    chair          24
+
+    Copies, with a budget of 0 rows: none
+
+    Recomputed after 1 crash and 0 lost transfers
+    piece               worker  started     cost
+    regional[north] r1       1  0:01:40  0:01:40
+    total                                0:01:40
+
+    Finished at 0:10:10. An undisturbed run gives the same figures at 0:08:30.
+    Workers computed for 0:08:40 in all.
+
+    """
+
+  with_plan(two_regions(workers: 1, budget_rows: 0), () => {
+    expect run_command("plan --crash 1@10+90 --crash 1@20+9 --delay 0")
+      == CommandResult { stdout: expected }
+  })
+}
