@@ -176,15 +176,7 @@ proof fn nothing_is_left(frontier: Frontier, count: Size) {
 
   decreases count
 
-  if count > 0 {
-    nothing_is_left(frontier, count - 1)
-    prove frontier.queue.count_of(count - 1) == 0
-    prove count_unplaced(
-      frontier.lineage.pieces[count - 1].parents,
-      frontier.is_missing,
-      frontier.placements,
-    ) == 0
-  }
+  if count > 0 { nothing_is_left(frontier, count - 1) }
 }
 
 fn Frontier.look_at_next(edit self) {

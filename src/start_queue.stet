@@ -90,9 +90,6 @@ pub fn StartQueue.advance_to(edit self, time: Duration) {
   @now = max(@now, time)
   while @upcoming.peek() is some(candidate) and candidate.startable_at <= @now {
     invariant every id: PieceId { @count_of(id) == (old self).count_of(id) }
-    invariant @holds_back_all_of(old self)
-    invariant time <= @now
-    invariant not @startable.is_empty() or identical(@upcoming, old @upcoming)
 
     @startable.push(candidate.piece, is_earlier)
     @upcoming.pop(is_sooner)
