@@ -35,27 +35,18 @@ pub type Frontier {
 
   claim every parent, children in @children {
     every id: PieceId {
+      is_waiting =
+        id < @looked_at and @is_missing[id] and is_unplaced(parent, @is_missing, @placements)
       children.count_of(id)
-        == if id < @looked_at
-            and @is_missing[id]
-            and is_unplaced(parent, @is_missing, @placements) {
-              @lineage.pieces[id].parents.count_of(parent)
-            } else {
-              0
-            }
+        == if is_waiting { @lineage.pieces[id].parents.count_of(parent) } else { 0 }
     }
   }
 
   // When it has none left, it's in the queue, and held back until they're ready.
   claim every id: PieceId {
-    @queue.count_of(id)
-      == if id < @looked_at
-          and is_unplaced(id, @is_missing, @placements)
-          and @parents_unplaced[id] == 0 {
-            1
-          } else {
-            0
-          }
+    is_queued =
+      id < @looked_at and is_unplaced(id, @is_missing, @placements) and @parents_unplaced[id] == 0
+    @queue.count_of(id) == if is_queued { 1 } else { 0 }
   }
 
   claim every id, piece in @lineage.pieces {
@@ -194,13 +185,9 @@ fn Frontier.look_at_next(edit self) {
     invariant @children.size == @is_missing.size
     invariant every other, children in @children {
       every child: PieceId {
-        children.count_of(child)
-          == (old @children)[other].count_of(child)
-            + if child == id and is_unplaced(other, @is_missing, @placements) {
-              parents[..at].count_of(other)
-            } else {
-              0
-            }
+        is_added = child == id and is_unplaced(other, @is_missing, @placements)
+        added = if is_added { parents[..at].count_of(other) } else { 0 }
+        children.count_of(child) == (old @children)[other].count_of(child) + added
       }
     }
 
@@ -256,15 +243,8 @@ pub fn Frontier.place_first(edit self, member: Size, free_at: Duration) -> Durat
     }
 
     invariant every other: PieceId {
-      @queue.count_of(other)
-        == before.count_of(other)
-          + if other < @is_missing.size
-              and @parents_unplaced[other] == 0
-              and (old @parents_unplaced)[other] > 0 {
-                1
-              } else {
-                0
-              }
+      is_added = @parents_unplaced.get(other) == 0 and (old @parents_unplaced)[other] > 0
+      @queue.count_of(other) == before.count_of(other) + if is_added { 1 } else { 0 }
     }
 
     invariant every other, piece in @lineage.pieces {
@@ -284,6 +264,7 @@ pub fn Frontier.place_first(edit self, member: Size, free_at: Duration) -> Durat
   ready_at
 }
 
+// Placing a piece leaves each of its children with fewer parents to wait for.
 proof fn placing_counts_down(
   lineage: Lineage,
   is_missing: [Bool],
